@@ -1,0 +1,180 @@
+// The kiln, and where each pot stands in it. Only this file can place a pot.
+import json { Json }
+import ./equipment { Chamber, Shelving }
+import ./pots { Form }
+
+// Ten meters is far outside any kiln, and keeps a squared distance from overflowing.
+pub type Coordinate = Int where -10_000 <= it <= 10_000
+
+// Shelves count up from 0. The firebox is at x = 0, and the back wall is at y = 0.
+pub data Spot { shelf: Int, x: Coordinate, y: Coordinate }
+pub data Placed { form: Form, spot: Spot }
+pub type Misfit = off_shelf | overlaps | too_tall
+
+pub type Kiln {
+  pub readonly chamber: Chamber,
+  pub readonly shelving: Shelving,
+  pub readonly load: Map<Int, Placed>,
+}
+  // Every footprint is wholly on a shelf, no two overlap, and the stack fits under the roof.
+  claim every _, placed in @load { is_on_shelf(placed, @chamber, @shelving) }
+  // allow(slow-guard): The largest kiln holds about a hundred pots.
+  claim every i, a in @load {
+    every j, b in @load { i == j or are_apart(a, b) }
+  }
+  claim stack_height(@load, @shelving, @shelving.count) <= @chamber.height
+
+pub Kiln is Json
+
+pub fn Kiln.new() -> Kiln {
+  Kiln { chamber: :backyard, shelving: :fireclay, load: Map() }
+}
+
+fn is_on_shelf(placed: Placed, chamber: Chamber, shelving: Shelving) -> Bool {
+  (spot, radius) = (placed.spot, placed.form.radius)
+  0 <= spot.shelf < shelving.count
+    and radius <= spot.x <= chamber.width - radius
+    and radius <= spot.y <= chamber.depth - radius
+}
+
+fn are_apart(a: Placed, b: Placed) -> Bool {
+  (across, along) = (a.spot.x - b.spot.x, a.spot.y - b.spot.y)
+  reach = a.form.radius + b.form.radius
+  a.spot.shelf != b.spot.shelf or across * across + along * along >= reach * reach
+}
+
+fn tallest(load: Map<Int, Placed>, shelf: Int) -> Int {
+  claim 0 <= result <= Form.vase.height
+  claim every _, placed in load { placed.spot.shelf != shelf or placed.form.height <= result }
+  claim result == 0
+    or any _, placed in load { placed.spot.shelf == shelf and placed.form.height == result }
+
+  var height = 0
+  for _, placed in load {
+    if placed.spot.shelf == shelf { height = max(height, placed.form.height) }
+  }
+
+  height
+}
+
+// The height of the lowest `count` shelves with their pots. Each rests just above the tallest pot
+// below it, and an empty shelf takes up only its own thickness.
+fn stack_height(load: Map<Int, Placed>, shelving: Shelving, count: Int) -> Int {
+  require count <= shelving.count
+  claim result == stacked(load, shelving, count)
+
+  var height = 0
+  for shelf in 0..count {
+    invariant height == stacked(load, shelving, shelf) and 0 <= height <= 1000 * shelf
+
+    height += shelving.thickness + tallest(load, shelf)
+  }
+
+  height
+}
+
+// The same height as a recursion, which the proofs below go through a shelf at a time.
+spec fn stacked(load: Map<Int, Placed>, shelving: Shelving, count: Int) -> Int {
+  if count <= 0 { return 0 }
+  stacked(load, shelving, count - 1) + shelving.thickness + tallest(load, count - 1)
+}
+
+pub fn Kiln.headroom(self, shelf: Int) -> Int { tallest(@load, shelf) }
+
+// How far the top face of a shelf is above the floor.
+pub fn Kiln.elevation(self, shelf: Int) -> Int {
+  stack_height(@load, @shelving, shelf) + @shelving.thickness
+}
+
+pub fn Kiln.spare_height(self) -> Int {
+  @chamber.height - stack_height(@load, @shelving, @shelving.count)
+}
+
+// Whether the footprint is clear of every pot but this one.
+pub fn Kiln.is_clear(self, id: Int, placed: Placed) -> Bool {
+  @load.all((other_id, other) => other_id == id or are_apart(placed, other))
+}
+
+// Whether the stack would fit under the roof with the pot here. If it's in the kiln already, the
+// shelf that it leaves may get lower.
+pub fn Kiln.has_height_for(self, id: Int, placed: Placed) -> Bool {
+  var load = copy @load
+  load[id] = placed
+  stack_height(load, @shelving, @shelving.count) <= @chamber.height
+}
+
+// Why the pot can't stand here, or none if it can.
+pub fn Kiln.misfit(self, id: Int, placed: Placed) -> Misfit? {
+  if not is_on_shelf(placed, @chamber, @shelving) { return :off_shelf }
+  if not @has_height_for(id, placed) { return :too_tall }
+  if not @is_clear(id, placed) { return :overlaps }
+  none
+}
+
+// Puts a pot in, or moves one that's there already.
+pub fn Kiln.place(edit self, id: Int, placed: Placed) {
+  claim succeeds == ((old self).misfit(id, placed) is none)
+  claim if fails { identical(self, old self) } else { @load.get(id) == placed }
+  claim every other: Int { other == id or @load.get(other) == (old @load).get(other) }
+
+  if @misfit(id, placed) is some(misfit) { fail misfit }
+  @load[id] = placed
+}
+
+pub fn Kiln.remove(edit self, id: Int) {
+  claim not @load.has(id)
+  claim every other: Int { other == id or @load.get(other) == (old @load).get(other) }
+
+  @load.swap_remove(id)
+  proof less_is_no_taller(@load, old @load, @shelving, @shelving.count)
+}
+
+pub fn Kiln.unload(edit self) {
+  claim @load.is_empty()
+
+  @load.clear()
+  proof less_is_no_taller(@load, old @load, @shelving, @shelving.count)
+}
+
+// Changes the chamber or the shelves, and keeps each pot where it was if it still fits there.
+pub fn Kiln.refit(edit self, chamber: Chamber, shelving: Shelving) {
+  claim every id, placed in @load { (old @load).get(id) == placed }
+
+  var kiln = Kiln { chamber, shelving, load: Map() }
+  for id, placed in @load {
+    kiln.place(id, placed) catch _ { continue }
+  }
+
+  self = kiln
+}
+
+proof fn less_is_no_taller(
+  less: Map<Int, Placed>,
+  more: Map<Int, Placed>,
+  shelving: Shelving,
+  count: Int,
+) {
+  require every id, placed in less { more.get(id) == placed }
+  claim stacked(less, shelving, count) <= stacked(more, shelving, count)
+
+  if count > 0 { less_is_no_taller(less, more, shelving, count - 1) }
+}
+
+proof fn stack_grows(load: Map<Int, Placed>, shelving: Shelving, low: Int, high: Int) {
+  require 0 <= low <= high
+  claim stacked(load, shelving, low) <= stacked(load, shelving, high)
+
+  if low < high { stack_grows(load, shelving, low, high - 1) }
+}
+
+// No pot is crushed: its rim is no higher than the roof, or the underside of any shelf above it.
+pub proof fn no_pot_is_crushed(kiln: Kiln, id: Int, placed: Placed, above: Int) {
+  require kiln.load.get(id) == placed and placed.spot.shelf < above <= kiln.shelving.count
+
+  spec rim = kiln.elevation(placed.spot.shelf) + placed.form.height
+  claim rim <= kiln.chamber.height
+  claim rim <= kiln.elevation(above) - kiln.shelving.thickness
+
+  stack_grows(kiln.load, kiln.shelving, placed.spot.shelf + 1, above)
+  stack_grows(kiln.load, kiln.shelving, placed.spot.shelf + 1, kiln.shelving.count)
+}
