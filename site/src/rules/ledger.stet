@@ -1,0 +1,77 @@
+// The record of every piece that a neighbor has ever left to be fired, and of how it was settled.
+import json { Json }
+import ./pots { Form, Glaze, Grade }
+
+// Each neighbor mostly brings their favorite form and glaze.
+pub table Neighbor | label: Str | form: Form | glaze: Glaze {
+  ines             | "Inés"     | :bowl      | :celadon
+  tomo             | "Tomo"     | :mug       | :tenmoku
+  wren             | "Wren"     | :vase      | :oxblood
+  abe              | "Abe"      | :plate     | :cobalt
+  marit            | "Marit"    | :jug       | :tenmoku
+  kofi             | "Kofi"     | :teapot    | :oxblood
+}
+
+// What's agreed for one piece. It has to be fired by the end of the week `due`.
+pub data Terms { owner: Neighbor, fee: Int, compensation: Int, due: Int }
+
+pub type Outcome = held | returned | compensated
+pub data Loan { terms: Terms, outcome: Outcome }
+
+// Loans are kept under their pots' ids. No money is stored for them: it's read from each loan's one
+// outcome, so there's no way to pay for a piece twice, or both to return it and to pay for it.
+pub type Ledger { pub readonly loans: Map<Int, Loan> }
+pub Ledger is Json
+
+pub fn Ledger.new() -> Ledger { Ledger { loans: Map() } }
+
+// What the studio has gained from this loan, which is negative for compensation.
+pub fn Loan.payment(self) -> Int {
+  match @outcome {
+    :held => 0
+    :returned => @terms.fee
+    :compensated => -@terms.compensation
+  }
+}
+
+// The loan as it stands when `week` ends. `grade` is none if its piece wasn't fired in that week.
+pub fn Loan.after(self, week: Int, grade: Grade?) -> Loan {
+  claim result.terms == @terms
+  claim if @outcome != :held { result == self }
+  claim if @outcome == :held {
+    (result.outcome == :returned) == (grade is some(:fine | :prize))
+  }
+
+  claim if @outcome == :held {
+    (result.outcome == :held) == (grade is none and week < @terms.due)
+  }
+
+  if @outcome != :held { return self }
+  outcome: Outcome = match grade {
+    some(fired) => if fired.is_good() { :returned } else { :compensated }
+    none => if week < @terms.due { :held } else { :compensated }
+  }
+
+  Loan { ..self, outcome }
+}
+
+// All the fees so far, less all the compensation.
+pub fn Ledger.balance(self) -> Int { @loans.values().sum(loan => loan.payment()) }
+
+pub fn Ledger.terms(self, id: Int) -> Terms? { @loans.get(id)?.terms }
+
+pub fn Ledger.sign(edit self, id: Int, terms: Terms) {
+  proved require not @loans.has(id)
+  claim @loans.get(id) == Loan { terms, outcome: :held }
+  claim every other: Int { other == id or @loans.get(other) == (old @loans).get(other) }
+
+  @loans[id] = Loan { terms, outcome: :held }
+}
+
+// `grades` has every pot that was fired in this week.
+pub fn Ledger.settle(edit self, week: Int, grades: Map<Int, Grade>) {
+  claim every id: Int { @loans.has(id) == (old @loans).has(id) }
+  claim every id, loan in old @loans { @loans.get(id) == loan.after(week, grades.get(id)) }
+
+  for id, edit loan in @loans { loan = loan.after(week, grades.get(id)) }
+}
