@@ -1,9 +1,7 @@
 fn ledger_of(count: Int) -> Ledger {
   var ledger = Ledger()
   for id in 0..count {
-    if not ledger.loans.has(id) {
-      ledger.sign(id, Terms { owner: :ines, fee: 10, compensation: 35, due: 2 })
-    }
+    ledger.sign(id, Terms { owner: :ines, fee: 10, compensation: 35, due: 2 })
   }
 
   ledger

@@ -1,0 +1,114 @@
+// A week's accounts: what became of each pot, and what it earned or cost.
+import json { Json }
+import ./firing { Fired }
+import ./kiln { Kiln }
+import ./ledger { Ledger, Neighbor }
+import ./pots { Form, Pot }
+import ./week { Market }
+
+// The game is won by a firing with this many fine or prize pots.
+pub const full_kiln = 60
+
+// A week without a firing is spent splitting wood for wages, so nobody is ever stuck for good.
+pub const idle_wages = 40
+
+pub type Fate = sold | half_price | scrapped | returned(Neighbor) | compensated(Neighbor)
+
+// `fired` is none for a neighbor's piece that missed its week.
+pub data Line { key id: Int, pot: Pot, fired: Fired?, fate: Fate, amount: Int }
+
+// `kiln` is as it was fired, and is empty for a week that had no firing.
+pub data Report { week: Int, kiln: Kiln, drift: Int, lines: List<Line> }
+pub Report is Json
+
+// The figures that outlast a report. Costs are negative.
+pub data Totals {
+  week: Int,
+  pots: Int,
+  good_pots: Int,
+  sales: Int,
+  rent: Int,
+  compensation: Int,
+  wood: Int,
+  wages: Int,
+}
+
+pub Totals is Json
+
+// The studio's own pots go to market. The buyers take the dearest of each form, and the rest go
+// for half their price, rounded up.
+pub fn market_lines(results: Map<Int, Fired>, ledger: Ledger, market: Market) -> List<Line> {
+  var own = results.filter((id, _) => not ledger.loans.has(id)).into_list()
+  own.sort_by(((id, fired)) => (-market.price(fired.pot, fired.grade()), id))
+
+  var lines = List<Line>(), offered = Map<Form, Int>()
+  for (id, fired) in own {
+    pot = fired.pot
+    price = market.price(pot, fired.grade())
+    offered.increment(pot.form)
+    has_buyer = offered[pot.form] <= market.buyers(pot.form)
+    fate: Fate = if fired.grade() == :waster {
+      :scrapped
+    } else if has_buyer {
+      :sold
+    } else {
+      :half_price
+    }
+
+    lines.push(Line {
+      id,
+      pot,
+      fired,
+      fate,
+      amount: if has_buyer { price } else { price.ceil_div(2) },
+    })
+  }
+
+  lines
+}
+
+// The neighbors' pieces that are settled when `week` ends.
+pub fn neighbor_lines(
+  pots: Map<Int, Pot>,
+  results: Map<Int, Fired>,
+  ledger: Ledger,
+  week: Int,
+) -> List<Line> {
+  pots.filter_map((id, pot) => {
+    fired = results.get(id)
+    loan = (try ledger.loans.get(id)).after(week, fired?.grade())
+    fate: Fate = match loan.outcome {
+      :held => return none
+      :returned => :returned(loan.terms.owner)
+      :compensated => :compensated(loan.terms.owner)
+    }
+
+    some(Line { id, pot, fired, fate, amount: loan.payment() })
+  })
+}
+
+pub fn Report.was_fired(self) -> Bool { not @kiln.load.is_empty() }
+
+pub fn Report.totals(self) -> Totals {
+  // The wood is the same for one pot as for a hundred.
+  claim if @was_fired() { result.wood == -@kiln.chamber.wood }
+
+  Totals {
+    week: @week,
+    pots: @kiln.load.size,
+    good_pots: @lines.count(line => line.fired is some(fired) and fired.grade().is_good()),
+    sales: @sum_of(fate => fate is :sold | :half_price),
+    rent: @sum_of(fate => fate is :returned(_)),
+    compensation: @sum_of(fate => fate is :compensated(_)),
+    wood: if @was_fired() { -@kiln.chamber.wood } else { 0 },
+    wages: if @was_fired() { 0 } else { idle_wages },
+  }
+}
+
+fn Report.sum_of(self, counts: fn(Fate) -> Bool) -> Int {
+  @lines.sum(line => if counts(line.fate) { line.amount } else { 0 })
+}
+
+pub fn Totals.profit(self) -> Int { @sales + @rent + @compensation + @wood + @wages }
+
+pub fn Totals.is_full_kiln(self) -> Bool { @good_pots >= full_kiln }
