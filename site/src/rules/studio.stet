@@ -1,0 +1,134 @@
+// The whole game, and each move that a player can make in it.
+import json { Json }
+import ./equipment { Burner, Crew }
+import ./kiln { Kiln, Placed, Spot }
+import ./ledger { Ledger, Neighbor }
+import ./pots { Glaze, Pot }
+import ./week { Week }
+
+pub const bag_weight = 10
+pub const bag_price = 10
+pub const coats_in_jar = 5
+
+pub type Refusal = too_dear | no_time | no_clay | no_glaze | gone
+
+pub type Studio {
+  // All the money but the neighbors' fees and compensation, which are read from the ledger.
+  own_money: Int,
+  next_id: Int,
+  pub readonly week: Week,
+  pub readonly hours_used: Int,
+  pub readonly clay: Int,
+  coats: Map<Glaze, Int>,
+  // Every unfired pot, whoever owns it. Those that aren't in the kiln are on the bench.
+  pub readonly pots: Map<Int, Pot>,
+  pub readonly kiln: Kiln,
+  pub readonly burner: Burner,
+  pub readonly crew: Crew,
+  pub readonly ledger: Ledger,
+}
+  // The kiln holds only the studio's pots, each at its true size.
+  claim every id, placed in @kiln.load { @pots.get(id)?.form == placed.form }
+  // A neighbor's piece is here for just as long as it's unsettled, and that's never past its week.
+  claim every id, loan in @ledger.loans { @pots.has(id) == (loan.outcome == :held) }
+  claim every _, loan in @ledger.loans { loan.outcome != :held or @week.number <= loan.terms.due }
+  claim every offer in @week.offers { @week.number <= offer.terms.due }
+  // No id is used twice.
+  claim every id, _ in @pots { id < @next_id }
+  claim every id, _ in @ledger.loans { id < @next_id }
+
+pub Studio is Json
+
+// A new studio has six mugs on its bench, which won't pay for a firing.
+pub fn Studio.new() -> Studio {
+  var studio = Studio {
+    own_money: 120,
+    next_id: 1,
+    week: Week.first(),
+    hours_used: 0,
+    clay: bag_weight,
+    coats: Map.of([Glaze.honey, Glaze.cobalt], glaze => (glaze, coats_in_jar)),
+    pots: Map(),
+    kiln: Kiln(),
+    burner: :hearth,
+    crew: :alone,
+    ledger: Ledger(),
+  }
+
+  for glaze in [Glaze.honey, :honey, :cobalt, :cobalt, :celadon, :celadon] {
+    studio.add_own(Pot { form: :mug, glaze })
+  }
+
+  studio
+}
+
+pub fn Studio.cash(self) -> Int { @own_money + @ledger.balance() }
+
+pub fn Studio.hours_left(self) -> Int { @crew.hours - @hours_used }
+
+pub fn Studio.coats_of(self, glaze: Glaze) -> Int { @coats.get(glaze) else 0 }
+
+fn Studio.pay(edit self, price: Int) {
+  claim succeeds == (old @cash() >= price)
+  claim if fails { identical(self, old self) } else { @cash() == old @cash() - price }
+
+  if @cash() < price { fail Refusal.too_dear }
+  @own_money -= price
+}
+
+pub fn Studio.buy_clay(edit self) {
+  @pay(bag_price)
+  @clay += bag_weight
+}
+
+pub fn Studio.buy_glaze(edit self, glaze: Glaze) {
+  @pay(glaze.jar_price)
+  @coats.get_or_insert(glaze, 0) += coats_in_jar
+}
+
+// What the studio lacks to make this pot, if anything.
+pub fn Studio.lack_for(self, pot: Pot) -> Refusal? {
+  if @hours_left() < pot.form.hours { return :no_time }
+  if @clay < pot.form.clay { return :no_clay }
+  if @coats_of(pot.glaze) < 1 { return :no_glaze }
+  none
+}
+
+pub fn Studio.throw(edit self, pot: Pot) {
+  claim if fails { identical(self, old self) }
+
+  if @lack_for(pot) is some(lack) { fail lack }
+  @hours_used += pot.form.hours
+  @clay -= pot.form.clay
+  @coats[pot.glaze] -= 1
+  @add_own(pot)
+}
+
+fn Studio.add_own(edit self, pot: Pot) {
+  @pots[@next_id] = pot
+  @next_id += 1
+}
+
+// Takes in all of a neighbor's pieces, on the terms that they offered.
+pub fn Studio.accept(edit self, owner: Neighbor) {
+  spec offered = (old @week).offers.first_where(offer => offer.terms.owner == owner)
+  claim every id, loan in old @ledger.loans { @ledger.loans.get(id) == loan }
+  claim every id, loan in @ledger.loans {
+    (old @ledger).loans.has(id) or offered?.terms == loan.terms
+  }
+
+  offer = copy @week.offers.first_where(offer => offer.terms.owner == owner) else fail Refusal.gone
+  @week.offers.retain(other => other.terms.owner != owner)
+  for _ in 0..offer.count {
+    @ledger.sign(@next_id, offer.terms)
+    @pots[@next_id] = offer.pot
+    @next_id += 1
+  }
+}
+
+pub fn Studio.place(edit self, id: Int, spot: Spot) {
+  pot = @pots.get(id) else fail Refusal.gone
+  @kiln.place(id, Placed { form: pot.form, spot })
+}
+
+pub fn Studio.take_out(edit self, id: Int) { @kiln.remove(id) }
