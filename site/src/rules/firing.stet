@@ -9,6 +9,10 @@ pub data Fired { pot: Pot, spot: Spot, heat: Int }
 // No grade is ever stored, so it can only follow from the glaze and the heat.
 pub fn Fired.grade(self) -> Grade { @pot.glaze.grade_at(@heat) }
 
+pub fn heat_at(kiln: Kiln, burner: Burner, draft: Draft, spot: Spot, drift: Int) -> Int {
+  forecast(kiln, burner, draft, spot) + drift
+}
+
 // Each pot that's in the kiln, as it comes out of a firing that runs `drift` degrees hot.
 pub fn fire(
   pots: Map<Int, Pot>,
@@ -30,7 +34,7 @@ pub fn fire(
     results[id] = Fired {
       pot,
       spot: placed.spot,
-      heat: forecast(kiln, burner, draft, placed.spot) + drift,
+      heat: heat_at(kiln, burner, draft, placed.spot, drift),
     }
   }
 

@@ -1,9 +1,11 @@
 // The whole game, and each move that a player can make in it.
 import json { Json }
 import ./equipment { Burner, Crew }
+import ./firing { Fired, fire, heat_at }
 import ./kiln { Kiln, Placed, Spot }
 import ./ledger { Ledger, Neighbor }
-import ./pots { Glaze, Pot }
+import ./pots { Glaze, Grade, Pot }
+import ./report { Report, Totals, market_lines, neighbor_lines }
 import ./week { Week }
 
 pub const bag_weight = 10
@@ -26,6 +28,8 @@ pub type Studio {
   pub readonly burner: Burner,
   pub readonly crew: Crew,
   pub readonly ledger: Ledger,
+  pub readonly last_report: Report? = none,
+  pub readonly books: List<Totals> = [],
 }
   // The kiln holds only the studio's pots, each at its true size.
   claim every id, placed in @kiln.load { @pots.get(id)?.form == placed.form }
@@ -132,3 +136,66 @@ pub fn Studio.place(edit self, id: Int, spot: Spot) {
 }
 
 pub fn Studio.take_out(edit self, id: Int) { @kiln.remove(id) }
+
+fn Studio.results(self, drift: Int) -> Map<Int, Fired> {
+  fire(@pots, @kiln, @burner, @week.draft, drift)
+}
+
+// The week's accounts, if it ended now with a firing that ran `drift` degrees hot.
+pub fn Studio.report_at(self, drift: Int) -> Report {
+  results = @results(drift)
+  lines = market_lines(results, @ledger, @week.market)
+    + neighbor_lines(@pots, results, @ledger, @week.number)
+  Report { week: @week.number, kiln: @kiln, drift, lines }
+}
+
+// Fires the kiln unless it's empty, settles up, and begins a week that's drawn from `seed`.
+pub fn Studio.end_week(edit self, seed: Int) {
+  spec before = old self
+  claim @kiln.load.is_empty() and @week.number == before.week.number + 1
+
+  // Each loan is settled by the grade that its glaze took from the heat where it stood.
+  claim every id, loan in before.ledger.loans {
+    @ledger.loans.get(id) == loan.after(before.week.number, true_grade(before, id))
+  }
+
+  // The studio's own pots are gone if they were fired, and otherwise they're still on the bench.
+  claim every id, _ in before.pots {
+    before.ledger.loans.has(id) or @pots.has(id) != before.kiln.load.has(id)
+  }
+
+  drift = @week.draft.drift(@burner)
+  report = @report_at(drift)
+  totals = report.totals()
+  next_week = @week.next(@kiln.chamber, seed)
+
+  @ledger.settle(@week.number, grades_of(@results(drift)))
+  @pots = pots_left(@pots, @kiln, @ledger)
+  @kiln.unload()
+  @own_money += totals.sales + totals.wood + totals.wages
+  @books.push(totals)
+  @last_report = report
+  @week = next_week
+  @hours_used = 0
+}
+
+spec fn true_grade(studio: Studio, id: Int) -> Grade? {
+  (pot, placed) = (try studio.pots.get(id), try studio.kiln.load.get(id))
+  (burner, draft) = (studio.burner, studio.week.draft)
+  pot.glaze.grade_at(heat_at(studio.kiln, burner, draft, placed.spot, draft.drift(burner)))
+}
+
+fn grades_of(results: Map<Int, Fired>) -> Map<Int, Grade> {
+  claim every id: Int { result.get(id) == results.get(id)?.grade() }
+
+  var grades = Map<Int, Grade>()
+  for id, fired in results { grades[id] = fired.grade() }
+  grades
+}
+
+fn pots_left(pots: Map<Int, Pot>, fired: Kiln, ledger: Ledger) -> Map<Int, Pot> {
+  pots.filter((id, _) => match ledger.loans.get(id) {
+    some(loan) => loan.outcome == :held
+    none => not fired.load.has(id)
+  })
+}

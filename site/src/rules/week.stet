@@ -67,6 +67,7 @@ pub fn Week.first() -> Week {
 
 pub fn Week.next(self, chamber: Chamber, seed: Int) -> Week {
   claim result.number == @number + 1
+  claim every offer in result.offers { result.number <= offer.terms.due }
 
   var rng = random.new(seed)
   number = @number + 1
