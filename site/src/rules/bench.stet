@@ -1,0 +1,20 @@
+// The pots that are waiting outside the kiln, gathered into piles of identical ones.
+import ./ledger { Terms }
+import ./pots { Pot }
+import ./studio { Studio }
+
+// `terms` is none for the studio's own pots.
+pub data Pile { pot: Pot, terms: Terms?, ids: List<Int> }
+
+// The neighbors' piles come first, and each group runs from the hottest glaze, as a shelf does.
+pub fn piles(studio: Studio) -> List<Pile> {
+  var groups = Map<(Pot, Terms?), List<Int>>()
+  for id, pot in studio.pots {
+    if studio.kiln.load.has(id) { continue }
+    groups.get_or_insert((pot, studio.ledger.terms(id)), []).push(id)
+  }
+
+  groups
+    .map((kind, ids) => Pile { pot: kind.0, terms: kind.1, ids })
+    .sorted_by(pile => (pile.terms is none, -pile.pot.glaze.ideal, Int(pile.pot.form)))
+}

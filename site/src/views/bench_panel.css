@@ -1,0 +1,32 @@
+.piles { display: grid; grid-template-columns: repeat(auto-fill, minmax(5.9rem, 1fr)); row-gap: 0.25rem }
+.bare { padding-block: 2.9rem; text-align: center }
+
+.pile {
+  display: grid;
+  grid-template-columns: 100%;
+  gap: 0;
+  width: 100%;
+  padding: 0 0 0.25rem;
+  border-radius: 8px;
+  font-size: 0.78rem;
+  line-height: 1.35;
+  text-align: center;
+  cursor: grab;
+  user-select: none;
+}
+
+.pile small { color: var(--muted-foreground); font-size: 0.72rem }
+
+.stand {
+  position: relative;
+  display: flex;
+  align-items: end;
+  justify-content: center;
+  height: 5.1rem;
+  margin-bottom: 0.25rem;
+  border-bottom: 7px solid var(--plank);
+  font-size: 2.6rem;
+}
+
+.stand :global(svg) { max-height: 4.5rem }
+.count { position: absolute; top: 0.7rem; right: 0.7rem; font-size: 0.85rem; font-weight: 700 }

@@ -1,0 +1,39 @@
+import ../game
+import ../rules/bench { Pile, piles }
+import ../words { pot_title }
+import ./pottery { Portrait }
+
+pub view BenchPanel() {
+  live waiting = piles(game.studio)
+
+  <section class="panel" id="bench" aria-label="Bench">
+    <div class="panel-heading">
+      <h2>"On the bench"</h2>
+    </div>
+    if @waiting.is_empty() {
+      <p class="muted bare">
+        "The bench is bare. Throw more pots, or rent the gaps to a neighbor."
+      </p>
+    } else {
+      <ul class="bare-list piles">
+        for pile in @waiting key (pile.pot, pile.terms) {
+          <li><PileButton pile={pile}/></li>
+        }
+      </ul>
+    }
+  </section>
+}
+
+view PileButton(pile: Pile) {
+  <button
+    class="plain pile"
+    aria-label="{pot_title(pile.pot, pile.terms)}, {pile.ids.size} on the bench"
+  >
+    <span class="stand">
+      <Portrait pot={pile.pot}/>
+      if pile.ids.size > 1 { <span class="count">"×{pile.ids.size}"</span> }
+    </span>
+    <span class="name">{pot_title(pile.pot, none)}</span>
+    <small>"{pile.pot.glaze.ideal}°"</small>
+  </button>
+}

@@ -1,0 +1,19 @@
+import ../game
+import ../words { dollars }
+
+pub view Masthead() {
+  <header>
+    <img src="/icon.svg" alt="" width="38" height="38"/>
+    <hgroup>
+      <h1>"One Full Kiln"</h1>
+      <p>"A firing takes a week’s wood, whether it holds six mugs or sixty."</p>
+    </hgroup>
+    <dl>
+      <div><dt>"Week"</dt><dd id="week">"{game.studio.week.number}"</dd></div>
+      <div>
+        <dt>"Cash"</dt>
+        <dd id="cash" class.owing={game.studio.cash() < 0}>{dollars(game.studio.cash())}</dd>
+      </div>
+    </dl>
+  </header>
+}
