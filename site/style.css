@@ -14,7 +14,7 @@
   --loss: light-dark(#b3261e, #ff9d8f);
 }
 
-body { background: var(--paper) }
+html, body { background: var(--paper) }
 
 h1, h2, h3, p { margin: 0 }
 h2 { font-size: 1.2rem }

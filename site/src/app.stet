@@ -1,15 +1,21 @@
+import widgets/tooltips
 import ./views/bench_panel { BenchPanel }
+import ./views/fire_art { Bricks }
 import ./views/masthead { Masthead }
 import ./views/pottery { Paints }
+import ./views/shelf_panel { ShelfPanel }
 
 view Page() {
   <div class="studio">
     <Paints/>
+    <Bricks/>
     <Masthead/>
     <main>
       <div class="packing">
+        <ShelfPanel/>
         <BenchPanel/>
       </div>
     </main>
+    <tooltips.Tooltips/>
   </div>
 }

@@ -14,4 +14,6 @@ pub fn pot_title(pot: Pot, terms: Terms?) -> Text {
   }
 }
 
+pub fn centimeters(millimeters: Int) -> Text { "{millimeters / 10} cm" }
+
 expect [0, 1250, -35].map(dollars) == ["$0", "$1,250", "−$35"]

@@ -27,10 +27,11 @@ pub fn HeatMap.new(kiln: Kiln, burner: Burner, draft: Draft, shelf: Int) -> Heat
   HeatMap { width: chamber.width, depth: chamber.depth, at_firebox, fade: burner.fade, draft }
 }
 
-pub fn HeatMap.at(self, x: Int, y: Int) -> Int {
-  gain = @spot_effect(@draft.hot_spot, hot_spot_gain, x, y)
-  loss = @spot_effect(@draft.cool_spot, cool_spot_loss, x, y)
-  @at_firebox - @fade * x / @width + gain - loss
+// The heat in degrees, or in finer units for a drawing that needs smooth contours.
+pub fn HeatMap.at(self, x: Int, y: Int, units_per_degree: Int = 1) -> Int {
+  gain = @spot_effect(@draft.hot_spot, hot_spot_gain * units_per_degree, x, y)
+  loss = @spot_effect(@draft.cool_spot, cool_spot_loss * units_per_degree, x, y)
+  @at_firebox * units_per_degree - @fade * units_per_degree * x / @width + gain - loss
 }
 
 // A spot has its full strength at its center, and eases to nothing at 3/5 of the shelf's depth.

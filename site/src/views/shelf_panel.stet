@@ -1,0 +1,37 @@
+import widgets/tabs
+import ../game
+import ../hand
+import ../rules/kiln { Kiln }
+import ../words { centimeters }
+import ./fire_art { HeatScale }
+import ./shelf_plan { ShelfPlan }
+
+pub view ShelfPanel() {
+  live kiln = game.studio.kiln
+  live shelves = List.filled_by(@kiln.shelving.count, index => index)
+
+  <section class="panel shelves" aria-label="Shelves">
+    <tabs.Tabs
+      id="shelves"
+      aria-label="Shelves"
+      items={@shelves}
+      selected={hand.shelf}
+      on.select={hand.show_shelf(value)}
+    >
+      view label(shelf) {
+        <span class="shelf-tab">"Shelf {shelf + 1} " <small>{contents(@kiln, shelf)}</small></span>
+      }
+    </tabs.Tabs>
+    <tabs.Panel id="shelves"><ShelfPlan/></tabs.Panel>
+    <HeatScale/>
+  </section>
+}
+
+fn contents(kiln: Kiln, shelf: Int) -> Text {
+  count = kiln.load.count((_, placed) => placed.spot.shelf == shelf)
+  if count == 0 {
+    "empty"
+  } else {
+    "{count.with_noun("pot", "pots")}, {centimeters(kiln.headroom(shelf))}"
+  }
+}
