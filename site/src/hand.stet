@@ -1,5 +1,71 @@
-// The shelf that the player is packing.
+// The shelf that the player is packing, and the pot that they've picked up. Picking one up changes
+// nothing in the game, so a gesture that's interrupted can't lose it.
+import ./game
+import ./rules/bench { piles }
+import ./rules/heat { HeatMap }
+import ./rules/kiln { Kiln, Spot }
+import ./rules/outlook { Outlook }
+import ./rules/packing { Landing, land }
+import ./rules/pots { Pot }
 
 pub var shelf = 0
+pub var held: Int? = none
 
-pub fn show_shelf(index: Int) { @shelf = index }
+// Where on the shelf the pointer or the arrow keys are aiming.
+var aim: (Int, Int)? = none
+
+pub live pot: Pot? = if @held is some(id) { game.studio.pots.get(id) } else { none }
+pub live landing = find_landing()
+
+// The kiln as it would be with the held pot set down.
+pub live kiln = preview()
+pub live heat_map = HeatMap(@kiln, game.studio.burner, game.studio.week.draft, @shelf)
+
+fn find_landing() -> Landing? {
+  (x, y) = try @aim
+  land(game.studio.kiln, try @held, (try @pot).form, Spot { shelf: @shelf, x, y })
+}
+
+fn preview() -> Kiln {
+  var previewed = game.studio.kiln
+  if @held is some(id) and @landing is some(found) {
+    previewed.place(id, found.placed) catch _ { return game.studio.kiln }
+  }
+
+  previewed
+}
+
+// The outlook for a pot on the shelf that's showing.
+pub fn outlook_at(standing: Pot, spot: Spot) -> Outlook {
+  Outlook(standing.glaze, @heat_map.at(spot.x, spot.y), game.studio.burner)
+}
+
+pub fn show_shelf(index: Int) { @shelf = index.clamp(0, game.studio.kiln.shelving.count - 1) }
+
+pub fn pick_up(id: Int) {
+  @held = id
+  @aim = game.studio.kiln.load.get(id).map(placed => (Int(placed.spot.x), Int(placed.spot.y)))
+}
+
+pub fn let_go() { @held = none }
+
+pub fn aim_at(x: Int, y: Int) {
+  chamber = game.studio.kiln.chamber
+  @aim = (x.clamp(0, chamber.width), y.clamp(0, chamber.depth))
+}
+
+pub fn aim_away() { @aim = none }
+
+// Sets the held pot down if it fits. If it came from a pile, the next one there is picked up.
+pub fn set_down() {
+  (some(id), some(found)) = (@held, @landing) else return
+  pile = piles(game.studio).first_where(pile => pile.ids.has(id))
+  if game.play(:place(id, found.placed.spot)) {
+    @held = pile?.ids.first_where(other => other != id)
+  }
+}
+
+pub fn put_on_bench() {
+  if @held is some(id) { game.play(:take_out(id)) }
+  let_go()
+}

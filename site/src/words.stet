@@ -1,5 +1,6 @@
 // How the page writes things.
 import ./rules/ledger { Terms }
+import ./rules/outlook { Outlook }
 import ./rules/pots { Pot }
 
 pub fn dollars(amount: Int) -> Text {
@@ -15,5 +16,16 @@ pub fn pot_title(pot: Pot, terms: Terms?) -> Text {
 }
 
 pub fn centimeters(millimeters: Int) -> Text { "{millimeters / 10} cm" }
+
+// Such as "1290°, too hot: a second".
+pub fn outlook_text(pot: Pot, outlook: Outlook) -> Text {
+  (heat, grade) = (outlook.heat, outlook.grade)
+  if outlook.is_at_risk {
+    return "{heat}°: {grade.name}, but the fire may drift enough to spoil it"
+  }
+
+  if grade.is_good() { return "{heat}°: {grade.name}" }
+  "{heat}°, too {if heat > pot.glaze.ideal { "hot" } else { "cool" }}: a {grade.name}"
+}
 
 expect [0, 1250, -35].map(dollars) == ["$0", "$1,250", "−$35"]

@@ -15,6 +15,8 @@
   user-select: none;
 }
 
+.pile:hover { background: var(--well) }
+.pile[aria-pressed="true"] { background: var(--chosen); box-shadow: inset 0 0 0 2px var(--primary) }
 .pile small { color: var(--muted-foreground); font-size: 0.72rem }
 
 .stand {

@@ -1,4 +1,5 @@
 import ../game
+import ../hand
 import ../rules/bench { Pile, piles }
 import ../words { pot_title }
 import ./pottery { Portrait }
@@ -25,9 +26,13 @@ pub view BenchPanel() {
 }
 
 view PileButton(pile: Pile) {
+  live is_held = hand.held is some(id) and pile.ids.has(id)
+
   <button
     class="plain pile"
     aria-label="{pot_title(pile.pot, pile.terms)}, {pile.ids.size} on the bench"
+    aria-pressed={@is_held}
+    on.click={if @is_held { hand.let_go() } else { hand.pick_up(pile.ids[0]) }}
   >
     <span class="stand">
       <Portrait pot={pile.pot}/>

@@ -33,3 +33,6 @@
   background: var(--glaze);
   box-shadow: 0 0 0 1px #0004;
 }
+
+.not-prize { fill: #1c1216; opacity: 0.42 }
+.not-fine { fill: #1c1216; opacity: 0.62 }

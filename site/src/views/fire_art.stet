@@ -46,7 +46,22 @@ fn hotter_than(map: HeatMap, heat: Int) -> Text {
   region(map.width, map.depth, (x, y) => map.at(x, y, units_per_degree: 100) - heat * 100)
 }
 
-// The key to those colors, with each glaze at its ideal heat. The hot end is on the left.
+// Dims the shelf where a glaze would miss the prize, and darkens it where it would be spoiled.
+pub view GlazeBand(map: HeatMap, glaze: Glaze) {
+  <path class="not-prize" d={farther_than(map, glaze.ideal, glaze.leeway)}/>
+  <path class="not-fine" d={farther_than(map, glaze.ideal, 2 * glaze.leeway)}/>
+}
+
+fn farther_than(map: HeatMap, ideal: Int, miss: Int) -> Text {
+  too_cool = region(
+    map.width,
+    map.depth,
+    (x, y) => (ideal - miss) * 100 - map.at(x, y, units_per_degree: 100),
+  )
+  hotter_than(map, ideal + miss) + too_cool
+}
+
+// The key to the shelf's colors, with each glaze at its ideal heat. The hot end is on the left.
 pub view HeatScale() {
   span = band_colors.size * band_size
 

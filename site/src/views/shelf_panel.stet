@@ -4,6 +4,7 @@ import ../hand
 import ../rules/kiln { Kiln }
 import ../words { centimeters }
 import ./fire_art { HeatScale }
+import ./hand_bar { HandBar }
 import ./shelf_plan { ShelfPlan }
 
 pub view ShelfPanel() {
@@ -24,6 +25,7 @@ pub view ShelfPanel() {
     </tabs.Tabs>
     <tabs.Panel id="shelves"><ShelfPlan/></tabs.Panel>
     <HeatScale/>
+    <HandBar/>
   </section>
 }
 

@@ -2,27 +2,94 @@
 import ../game
 import ../hand
 import ../rules/heat { HeatMap }
-import ./fire_art { Flame, HeatBands }
+import ../rules/kiln { Spot }
+import ../words { outlook_text, pot_title }
+import ./fire_art { Flame, GlazeBand, HeatBands }
+import ./footprint { Footprint }
 
 const firebox = 72
 const flue = 44
 const wall = 24
 
+// Aims at a point that's given in pixels, on a drawing that's `width` pixels wide.
+pub fn aim_at_pixel(x: F64, y: F64, width: F64) {
+  scale = F64(firebox + hand.heat_map.width + flue) / width
+  (some(across), some(along)) =
+    ((x * scale).round().to_int(), (y * scale).round().to_int()) else return
+  hand.aim_at(across - firebox, along - wall)
+}
+
 pub view ShelfPlan() {
-  live map = HeatMap(game.studio.kiln, game.studio.burner, game.studio.week.draft, hand.shelf)
+  live map = hand.heat_map
 
   (width, depth) = (firebox + @map.width + flue, @map.depth + 2 * wall)
 
   <svg
     id="shelf"
+    class.holding={hand.pot is not none}
     viewBox="{-firebox} {-wall} {width} {depth}"
     role="group"
     aria-label="Shelf {hand.shelf + 1} from above"
+    on.pointermove={aim_at_pixel(event.x, event.y, event.width)}
+    on.pointerleave={hand.aim_away()}
+    on.click={
+      aim_at_pixel(event.x, event.y, event.width)
+      hand.set_down()
+    }
   >
     <rect x={-firebox} y={-wall} width={width} height={depth} rx="16" fill="url(#bricks)"/>
     <Surround map={@map}/>
     <HeatBands map={@map}/>
+    if hand.pot is some(pot) { <GlazeBand map={@map} glaze={pot.glaze}/> }
+    for id, placed in game.studio.kiln.load key id {
+      if placed.spot.shelf == hand.shelf { <StandingPot id={id} spot={placed.spot}/> }
+    }
+    <HeldPot/>
   </svg>
+}
+
+view StandingPot(id: Int, spot: Spot) {
+  pot = game.studio.pots.get(id) else return
+  terms = game.studio.ledger.terms(id)
+  outlook = hand.outlook_at(pot, spot)
+
+  <g
+    class="standing"
+    class.lifted={hand.held == id}
+    transform="translate({spot.x} {spot.y})"
+    role="button"
+    tabindex="0"
+    aria-label="{pot_title(pot, terms)} at {outlook_text(pot, outlook)}"
+    on.click={
+      // With a pot in hand, the click goes on to the shelf and sets that one down beside this.
+      if hand.pot is none {
+        event.stop_propagation()
+        hand.pick_up(id)
+      }
+    }
+  >
+    <Footprint pot={pot} owner={terms?.owner} outlook={outlook}/>
+  </g>
+}
+
+view HeldPot() {
+  (some(id), some(pot), some(landing)) = (hand.held, hand.pot, hand.landing) else return
+  spot = landing.placed.spot
+  outlook = if landing.misfit is none { some(hand.outlook_at(pot, spot)) } else { none }
+
+  <g
+    class="held"
+    class.misfit={landing.misfit is not none}
+    transform="translate({spot.x} {spot.y})"
+    aria-hidden="true"
+  >
+    <Footprint pot={pot} owner={game.studio.ledger.terms(id)?.owner} outlook={outlook}/>
+    if landing.misfit is some(misfit) {
+      <text class="refusal" y="5">
+        if misfit == :too_tall { "Too tall" } else { "No room" }
+      </text>
+    }
+  </g>
 }
 
 // The firebox and the flue, each labeled with the heat at its front corner of the shelf.

@@ -1,0 +1,44 @@
+import test_tabs { css, open_tab }
+import ./player { advice, click_shelf, pack, pile, shelves }
+
+with test_tabs
+
+test "a held pot says what the heat under it would do" {
+  tab = open_tab("/")
+  tab.click(pile("Celadon mug"))
+  expect advice(tab) == "Celadon mug, best at 1250°. Stand its center in the lit band."
+  tab.point_at(css("#shelf"), 100.0, 245.0)
+  expect advice(tab).ends_with("1266°: fine, but the fire may drift enough to spoil it.")
+  tab.point_at(css("#shelf"), 140.0, 245.0)
+  expect advice(tab).ends_with("Here it’s 1256°: prize.")
+  tab.point_at(css("#shelf"), 110.0, 75.0)
+  expect advice(tab).ends_with("Here it’s 1304°, too hot: a waster.")
+  tab.point_at(css("#shelf"), 320.0, 55.0)
+  expect advice(tab).ends_with("Here it’s 1211°, too cool: a second.")
+  expect shelves(tab) == ["empty", "empty", "empty"]
+}
+
+test "two clicks in one place set down two pots side by side, and a reload keeps them" {
+  tab = open_tab("/")
+  pack(tab, "Honey mug", [(385, 55), (385, 55)])
+  tab.reload()
+  expect shelves(tab) == ["2 pots, 10 cm", "empty", "empty"]
+  expect tab.attribute("Honey mug at 1195°: prize", "transform") == "translate(385 55)"
+  expect tab.attribute("Honey mug at 1223°, too hot: a second", "transform") == "translate(275 55)"
+  expect tab.texts(css(".pile .name")) == ["Celadon mug", "Cobalt mug"]
+}
+
+test "a pot can be moved to another shelf, and back to the bench" {
+  tab = open_tab("/")
+  pack(tab, "Honey mug", [(385, 55)])
+  click_shelf(tab, 385, 55)
+  player.show_shelf(tab, 2)
+  click_shelf(tab, 385, 55)
+  expect shelves(tab) == ["empty", "1 pot, 10 cm", "empty"]
+  expect tab.texts(css(".standing text")) == ["Prize", "1191°"]
+
+  click_shelf(tab, 385, 55)
+  tab.click("Back to the bench")
+  expect shelves(tab) == ["empty", "empty", "empty"]
+  expect tab.is_visible("Honey mug, 2 on the bench")
+}

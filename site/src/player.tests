@@ -1,0 +1,26 @@
+// The steps that the page tests share.
+import test_tabs { BrowserTab, css }
+
+pub fn pile(title: Str) -> Text { css(".pile[aria-label^=\"{title},\"]") }
+
+pub fn show_shelf(tab: BrowserTab, number: Int) {
+  tab.click(css("[role=tab]", showing: "Shelf {number}"))
+}
+
+// Clicks the shelf at a point that's given in millimeters.
+pub fn click_shelf(tab: BrowserTab, x: Int, y: Int) {
+  tab.point_at(css("#shelf"), F64(x), F64(y))
+  tab.pointer_down()
+  tab.pointer_up()
+}
+
+// Picks from a pile, and sets a pot down at each of the points.
+pub fn pack(tab: BrowserTab, title: Str, points: [(Int, Int)]) {
+  tab.click(pile(title))
+  for (x, y) in points { click_shelf(tab, x, y) }
+  if tab.is_visible("Back to the bench") { tab.click("Back to the bench") }
+}
+
+pub fn shelves(tab: BrowserTab) -> List<Text> { tab.texts(css(".shelf-tab small")) }
+
+pub fn advice(tab: BrowserTab) -> Text { tab.texts(css("#advice")).join("") }

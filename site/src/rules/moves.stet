@@ -1,0 +1,30 @@
+// What a player can do during a week, as values.
+import ./kiln { Spot }
+import ./ledger { Neighbor }
+import ./pots { Glaze, Pot }
+import ./studio { Studio }
+
+pub type Move =
+  | buy_clay
+  | buy_glaze(Glaze)
+  | throw(Pot)
+  | accept(Neighbor)
+  | place(id: Int, spot: Spot)
+  | take_out(id: Int)
+
+// Returns false if the rules refuse the move.
+pub fn make_move(edit studio: Studio, move: Move) -> Bool {
+  apply(edit studio, move) catch _ { return false }
+  true
+}
+
+fn apply(edit studio: Studio, move: Move) {
+  match move {
+    :buy_clay => studio.buy_clay()
+    :buy_glaze(glaze) => studio.buy_glaze(glaze)
+    :throw(pot) => studio.throw(pot)
+    :accept(owner) => studio.accept(owner)
+    :place(id, spot) => studio.place(id, spot)
+    :take_out(id) => studio.take_out(id)
+  }
+}
