@@ -1,4 +1,5 @@
 import widgets/tooltips
+import ./hand
 import ./views/bench_panel { BenchPanel }
 import ./views/fire_art { Bricks }
 import ./views/masthead { Masthead }
@@ -6,7 +7,7 @@ import ./views/pottery { Paints }
 import ./views/shelf_panel { ShelfPanel }
 
 view Page() {
-  <div class="studio">
+  <div class="studio" on.keydown.escape={hand.let_go()}>
     <Paints/>
     <Bricks/>
     <Masthead/>

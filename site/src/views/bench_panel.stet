@@ -2,6 +2,7 @@ import ../game
 import ../hand
 import ../rules/bench { Pile, piles }
 import ../words { pot_title }
+import ./pot_drag
 import ./pottery { Portrait }
 
 pub view BenchPanel() {
@@ -32,6 +33,8 @@ view PileButton(pile: Pile) {
     class="plain pile"
     aria-label="{pot_title(pile.pot, pile.terms)}, {pile.ids.size} on the bench"
     aria-pressed={@is_held}
+    on.pointerdown={pot_drag.press(pile.ids[0], event)}
+    on.touchmove={if pot_drag.is_dragging { event.prevent_default() }}
     on.click={if @is_held { hand.let_go() } else { hand.pick_up(pile.ids[0]) }}
   >
     <span class="stand">

@@ -20,7 +20,9 @@ pub view ShelfPanel() {
       on.select={hand.show_shelf(value)}
     >
       view label(shelf) {
-        <span class="shelf-tab">"Shelf {shelf + 1} " <small>{contents(@kiln, shelf)}</small></span>
+        <span class="shelf-tab" id="shelf-tab-{shelf}">
+          "Shelf {shelf + 1} " <small>{contents(@kiln, shelf)}</small>
+        </span>
       }
     </tabs.Tabs>
     <tabs.Panel id="shelves"><ShelfPlan/></tabs.Panel>

@@ -6,6 +6,7 @@ import ../rules/kiln { Spot }
 import ../words { outlook_text, pot_title }
 import ./fire_art { Flame, GlazeBand, HeatBands }
 import ./footprint { Footprint }
+import ./pot_drag
 
 const firebox = 72
 const flue = 44
@@ -31,7 +32,8 @@ pub view ShelfPlan() {
     role="group"
     aria-label="Shelf {hand.shelf + 1} from above"
     on.pointermove={aim_at_pixel(event.x, event.y, event.width)}
-    on.pointerleave={hand.aim_away()}
+    on.touchmove={if pot_drag.is_dragging { event.prevent_default() }}
+    on.pointerleave={if not pot_drag.is_dragging { hand.aim_away() }}
     on.click={
       aim_at_pixel(event.x, event.y, event.width)
       hand.set_down()
@@ -60,6 +62,7 @@ view StandingPot(id: Int, spot: Spot) {
     role="button"
     tabindex="0"
     aria-label="{pot_title(pot, terms)} at {outlook_text(pot, outlook)}"
+    on.pointerdown={pot_drag.press(id, event)}
     on.click={
       // With a pot in hand, the click goes on to the shelf and sets that one down beside this.
       if hand.pot is none {
