@@ -5,6 +5,7 @@ import ./views/fire_art { Bricks }
 import ./views/masthead { Masthead }
 import ./views/pottery { Paints }
 import ./views/shelf_panel { ShelfPanel }
+import ./views/workshop { Workshop }
 
 view Page() {
   <div class="studio" on.keydown.escape={hand.let_go()}>
@@ -12,6 +13,7 @@ view Page() {
     <Bricks/>
     <Masthead/>
     <main>
+      <div class="workshop"><Workshop/></div>
       <div class="packing">
         <ShelfPanel/>
         <BenchPanel/>

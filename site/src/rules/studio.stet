@@ -4,7 +4,7 @@ import ./equipment { Burner, Crew }
 import ./firing { Fired, fire, heat_at }
 import ./kiln { Kiln, Placed, Spot }
 import ./ledger { Ledger, Neighbor }
-import ./pots { Glaze, Grade, Pot }
+import ./pots { Form, Glaze, Grade, Pot }
 import ./report { Report, Totals, market_lines, neighbor_lines }
 import ./week { Week }
 
@@ -71,6 +71,11 @@ pub fn Studio.cash(self) -> Int { @own_money + @ledger.balance() }
 pub fn Studio.hours_left(self) -> Int { @crew.hours - @hours_used }
 
 pub fn Studio.coats_of(self, glaze: Glaze) -> Int { @coats.get(glaze) else 0 }
+
+// How many unfired pots of this form the studio owns.
+pub fn Studio.stock_of(self, form: Form) -> Int {
+  @pots.count((id, pot) => pot.form == form and not @ledger.loans.has(id))
+}
 
 fn Studio.pay(edit self, price: Int) {
   claim succeeds == (old @cash() >= price)
