@@ -3,9 +3,9 @@ import test_tabs { BrowserTab, css }
 
 pub fn pile(title: Str) -> Text { css(".pile[aria-label^=\"{title},\"]") }
 
-pub fn show_shelf(tab: BrowserTab, number: Int) {
-  tab.click(css("[role=tab]", showing: "Shelf {number}"))
-}
+pub fn go_to(tab: BrowserTab, title: Str) { tab.click(css("[role=tab]", showing: title)) }
+
+pub fn show_shelf(tab: BrowserTab, number: Int) { go_to(tab, "Shelf {number}") }
 
 // Clicks the shelf at a point that's given in millimeters.
 pub fn click_shelf(tab: BrowserTab, x: Int, y: Int) {

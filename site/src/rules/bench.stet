@@ -6,11 +6,16 @@ import ./studio { Studio }
 // `terms` is none for the studio's own pots.
 pub data Pile { pot: Pot, terms: Terms?, ids: List<Int> }
 
+pub fn piles(studio: Studio) -> List<Pile> { gather(studio, id => not studio.kiln.load.has(id)) }
+
+// The neighbors' pieces that the studio holds, whether or not they've been packed.
+pub fn promises(studio: Studio) -> List<Pile> { gather(studio, id => studio.ledger.loans.has(id)) }
+
 // The neighbors' piles come first, and each group runs from the hottest glaze, as a shelf does.
-pub fn piles(studio: Studio) -> List<Pile> {
+fn gather(studio: Studio, is_wanted: fn(Int) -> Bool) -> List<Pile> {
   var groups = Map<(Pot, Terms?), List<Int>>()
   for id, pot in studio.pots {
-    if studio.kiln.load.has(id) { continue }
+    if not is_wanted(id) { continue }
     groups.get_or_insert((pot, studio.ledger.terms(id)), []).push(id)
   }
 

@@ -18,6 +18,8 @@
 .pile:hover { background: var(--well) }
 .pile[aria-pressed="true"] { background: var(--chosen); box-shadow: inset 0 0 0 2px var(--primary) }
 .pile small { color: var(--muted-foreground); font-size: 0.72rem }
+.pile .owner { color: var(--foreground); font-weight: 700 }
+.pile .due { color: var(--loss) }
 
 .stand {
   position: relative;

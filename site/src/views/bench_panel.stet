@@ -42,6 +42,13 @@ view PileButton(pile: Pile) {
       if pile.ids.size > 1 { <span class="count">"×{pile.ids.size}"</span> }
     </span>
     <span class="name">{pot_title(pile.pot, none)}</span>
-    <small>"{pile.pot.glaze.ideal}°"</small>
+    if pile.terms is some(terms) {
+      is_due = terms.due == game.studio.week.number
+      <small class="owner" class.due={is_due}>
+        "{terms.owner.label}’s{if is_due { ", due" } else { "" }}"
+      </small>
+    } else {
+      <small>"{pile.pot.glaze.ideal}°"</small>
+    }
   </button>
 }

@@ -1,0 +1,56 @@
+// This week's offers, and the promises that the studio has still to keep.
+import ../game
+import ../rules/bench { Pile, promises }
+import ../rules/ledger { Terms }
+import ../rules/pots { Pot }
+import ../words { centimeters, dollars }
+import ./pottery { Portrait }
+
+pub view NeighborsPanel() {
+  live offers = game.studio.week.offers
+
+  <p class="muted note">
+    "Return a piece fine or better, and its owner pays the rent. "
+    "Spoil it or miss its week, and you pay them."
+  </p>
+  <ul class="bare-list">
+    for offer in @offers key offer.terms.owner {
+      owner = offer.terms.owner
+      <li class="offer">
+        <Deal pot={offer.pot} count={offer.count} terms={offer.terms}/>
+        // The next offer moves up under the pointer, so the second of two clicks is ignored.
+        <button class="small" on.click={if event.click_count <= 1 { game.play(:accept(owner)) }}>
+          "Rent to {owner.label} for {dollars(offer.count * offer.terms.fee)}"
+        </button>
+      </li>
+    }
+    for pile in promises(game.studio) key (pile.pot, pile.terms) { <Promise pile={pile}/> }
+  </ul>
+  if @offers.is_empty() { <p class="muted note">"Nobody else is asking this week."</p> }
+}
+
+view Promise(pile: Pile) {
+  terms = pile.terms else return
+  packed = pile.ids.count(id => game.studio.kiln.load.has(id))
+
+  <li class="promise">
+    <Deal pot={pile.pot} count={pile.ids.size} terms={terms}/>
+    <p class="progress" class.done={packed == pile.ids.size}>
+      "Agreed: {packed} of {pile.ids.size} in the kiln"
+    </p>
+  </li>
+}
+
+view Deal(pot: Pot, count: Int, terms: Terms) {
+  due = if terms.due == game.studio.week.number { "this week" } else { "by next week" }
+
+  <span class="picture"><Portrait pot={pot}/></span>
+  <div class="deal">
+    <h3>"{terms.owner.label}: {count.with_noun(pot.name(), "{pot.name()}s")}"</h3>
+    <p class="muted">
+      "{centimeters(2 * pot.form.radius)} wide, {centimeters(pot.form.height)} tall"
+    </p>
+    <p>"Fire at {pot.glaze.ideal}°, {due}"</p>
+    <p>"{dollars(terms.fee)} each, or you owe {dollars(terms.compensation)}"</p>
+  </div>
+}
