@@ -18,8 +18,7 @@ pub view NeighborsPanel() {
       owner = offer.terms.owner
       <li class="offer">
         <Deal pot={offer.pot} count={offer.count} terms={offer.terms}/>
-        // The next offer moves up under the pointer, so the second of two clicks is ignored.
-        <button class="small" on.click={if event.click_count <= 1 { game.play(:accept(owner)) }}>
+        <button class="small" on.click={game.play(:accept(owner))}>
           "Rent to {owner.label} for {dollars(offer.count * offer.terms.fee)}"
         </button>
       </li>
