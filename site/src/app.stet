@@ -2,6 +2,7 @@ import widgets/tooltips
 import ./hand
 import ./views/bench_panel { BenchPanel }
 import ./views/fire_art { Bricks }
+import ./views/kiln_panel { KilnPanel }
 import ./views/masthead { Masthead }
 import ./views/pottery { Paints }
 import ./views/shelf_panel { ShelfPanel }
@@ -17,6 +18,9 @@ view Page() {
       <div class="packing">
         <ShelfPanel/>
         <BenchPanel/>
+      </div>
+      <div class="firing">
+        <KilnPanel/>
       </div>
     </main>
     <tooltips.Tooltips/>
