@@ -1,7 +1,9 @@
+import widgets/dialog
 import widgets/tooltips
 import ./hand
 import ./views/bench_panel { BenchPanel }
 import ./views/fire_art { Bricks }
+import ./views/forecast_panel { ForecastPanel }
 import ./views/kiln_panel { KilnPanel }
 import ./views/masthead { Masthead }
 import ./views/pottery { Paints }
@@ -21,8 +23,10 @@ view Page() {
       </div>
       <div class="firing">
         <KilnPanel/>
+        <ForecastPanel/>
       </div>
     </main>
+    <dialog.ConfirmDialog/>
     <tooltips.Tooltips/>
   </div>
 }

@@ -9,7 +9,7 @@ import ./week { Market }
 // The game is won by a firing with this many fine or prize pots.
 pub const full_kiln = 60
 
-// A week without a firing is spent splitting wood for wages, so nobody is ever stuck for good.
+// A week without a firing is spent on odd jobs, so nobody is ever stuck for good.
 pub const idle_wages = 40
 
 pub type Fate = sold | half_price | scrapped | returned(Neighbor) | compensated(Neighbor)

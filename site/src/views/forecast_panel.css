@@ -1,0 +1,4 @@
+.cover { gap: 0.3rem; color: var(--muted-foreground); font-size: 0.8rem; font-weight: 400 }
+progress { width: 100% }
+button { height: 2.75rem; font-size: 1rem }
+.primary { font-weight: 700 }

@@ -1,0 +1,43 @@
+import test_tabs { css, open_tab }
+import ../player { go_to, pack, shelves }
+
+with test_tabs
+
+test "two mugs don't pay for their wood, and the cash falls by the loss" {
+  tab = open_tab("/")
+  pack(tab, "Honey mug", [(385, 55), (385, 245)])
+  expect tab.texts(css("#forecast .accounts div"))
+    == ["Your pots $36", "Neighbors’ rent $0", "A week’s wood −$150", "Loss −$114"]
+  tab.click("Fire 2 pots")
+  tab.reload()
+  expect tab.texts(css("#week, #cash")) == ["2", "$6"]
+  expect shelves(tab) == ["empty", "empty", "empty"]
+  expect tab.texts(css(".pile .name")) == ["Celadon mug", "Cobalt mug"]
+}
+
+test "the player is asked before a firing that would let a neighbor down" {
+  tab = open_tab("/")
+  go_to(tab, "Neighbors")
+  tab.click("Rent to Inés for $54")
+  pack(tab, "Inés’s celadon bowl", [(190, 200), (100, 75)])
+  expect tab.texts(css("#forecast dd")) == ["$0", "$18", "−$70", "−$150", "−$202"]
+  expect tab.texts(css(".cover")) == ["Rent covers $18 of the $150 wood"]
+
+  tab.click("Fire 2 pots")
+  expect tab.is_visible("2 of their pieces would be spoiled or left unfired, and you’d owe $70.")
+  tab.click("Keep packing")
+  expect tab.texts(css("#week, #cash")) == ["1", "$120"]
+  tab.click("Fire 2 pots")
+  tab.click("Go ahead and pay")
+  tab.reload()
+  expect tab.texts(css("#week, #cash")) == ["2", "−$82"]
+}
+
+test "a week that two tabs both end is only settled once" {
+  (first, second) = (open_tab("/"), open_tab("/"))
+  go_to(first, "Neighbors")
+  first.click("Rent to Inés for $54")
+  for tab in [first, second] { tab.click("Let the week pass") }
+  for tab in [first, second] { tab.click("Go ahead and pay") }
+  expect second.texts(css("#week, #cash")) == ["2", "$55"]
+}
