@@ -6,6 +6,7 @@ import ./views/fire_art { Bricks }
 import ./views/forecast_panel { ForecastPanel }
 import ./views/kiln_panel { KilnPanel }
 import ./views/masthead { Masthead }
+import ./views/opening { Opening }
 import ./views/pottery { Paints }
 import ./views/shelf_panel { ShelfPanel }
 import ./views/workshop { Workshop }
@@ -26,6 +27,7 @@ view Page() {
         <ForecastPanel/>
       </div>
     </main>
+    <Opening/>
     <dialog.ConfirmDialog/>
     <tooltips.Tooltips/>
   </div>

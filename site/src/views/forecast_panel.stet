@@ -5,6 +5,7 @@ import ../game
 import ../hand
 import ../words { dollars }
 import ./accounts { Accounts }
+import ./opening
 
 live forecast = game.studio.report_at(0)
 live totals = @forecast.totals()
@@ -16,7 +17,9 @@ action end_week() {
   hand.let_go()
   seen = copy game.studio
   if @let_down > 0 and not await confirm_compensation() { return }
-  if game.end_week(seen) { hand.show_shelf(0) }
+  if not game.end_week(seen) { return }
+  hand.show_shelf(0)
+  opening.light_kiln()
 }
 
 fn confirm_compensation() -> Bool {

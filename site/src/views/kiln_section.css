@@ -3,7 +3,7 @@
 .ground { fill: var(--plank) }
 .inside { fill: #2b1a16 }
 
-.level { cursor: pointer }
+.level { --pot-edge: #ffe9cf99; cursor: pointer }
 .room { fill: transparent }
 .slab { fill: #b9aa98; stroke: #2b1a16; stroke-width: 2 }
 .posts { stroke: #8d7f70; stroke-width: 9 }

@@ -11,6 +11,15 @@ table outline(form: Form) -> Literal {
   :vase   => "M-30 0C-36-50-64-100-64-146C-64-188-18-192-17-218Q-17-238-30-249H30Q17-238 17-218C18-192 64-188 64-146C64-100 36-50 30 0Z"
 }
 
+table bloom(glaze: Glaze) -> Literal {
+  :honey   => "url(#bloom-honey)"
+  :oatmeal => "url(#bloom-oatmeal)"
+  :cobalt  => "url(#bloom-cobalt)"
+  :celadon => "url(#bloom-celadon)"
+  :tenmoku => "url(#bloom-tenmoku)"
+  :oxblood => "url(#bloom-oxblood)"
+}
+
 // The paints that every drawing of a pot refers to. The page draws this once.
 pub view Paints() {
   <svg class="paints" aria-hidden="true">
@@ -25,22 +34,64 @@ pub view Paints() {
       <stop offset="0" stop-color="#c79b6e" stop-opacity="0"/>
       <stop offset="1" stop-color="#c79b6e"/>
     </linearGradient>
+    for glaze in Glaze.all {
+      <linearGradient id="bloom-{glaze.name}" class="glaze-{glaze.name}" x2="0" y2="1">
+        <stop class="bloom-stop" offset="0" stop-opacity="0.95"/>
+        <stop class="bloom-stop" offset="0.18" stop-opacity="0.4"/>
+        <stop class="bloom-stop" offset="0.6" stop-opacity="0"/>
+      </linearGradient>
+    }
+    <pattern
+      id="crystals"
+      width="38"
+      height="34"
+      patternUnits="userSpaceOnUse"
+      patternTransform="rotate(20)"
+    >
+      <path class="crystals" d="M5 6h0M22 11h0M13 23h0M32 27h0M31 3h0"/>
+    </pattern>
+    <pattern id="cracks" width="70" height="80" patternUnits="userSpaceOnUse">
+      <path
+        class="cracks"
+        d="M20 0 32 22 18 44 28 62 20 80M32 22 54 30 70 20M0 20 8 38 18 44M28 62 50 56"
+      />
+    </pattern>
   </svg>
 }
 
-// A pot from the side, for use inside an <svg>.
-pub view Profile(pot: Pot) {
+// A pot from the side, for use inside an <svg>. Once it's fired, the `heat` shows in its glaze.
+pub view Profile(pot: Pot, heat: Int? = none) {
   shape = outline(pot.form)
 
   <g class="glaze-{pot.glaze.name}">
     <path class="body" d={shape}/>
+    if heat is some(degrees) { <Finish pot={pot} heat={degrees}/> }
     <path d={shape} fill="url(#bare-foot)"/>
     <path d={shape} fill="url(#sheen)"/>
   </g>
 }
 
+// The best heat blooms and crystallizes a glaze. Too little leaves it chalky, and too much burns
+// it.
+view Finish(pot: Pot, heat: Int) {
+  (shape, grade) = (outline(pot.form), pot.glaze.grade_at(heat))
+
+  if grade == :prize {
+    <path class="bloom" d={shape} fill={bloom(pot.glaze)}/>
+    <path d={shape} fill="url(#crystals)"/>
+  }
+  if not grade.is_good() {
+    <path
+      class={if heat > pot.glaze.ideal { "overfired" } else { "underfired" }}
+      class.ruined={grade == :waster}
+      d={shape}
+    />
+  }
+  if grade == :waster { <path d={shape} fill="url(#cracks)"/> }
+}
+
 // A pot from the side, as a picture of its own. The font size around it stands for 100 mm.
-pub view Portrait(pot: Pot) {
+pub view Portrait(pot: Pot, heat: Int? = none) {
   (radius, height) = (pot.form.radius + 2, pot.form.height + 2)
 
   <svg
@@ -49,6 +100,6 @@ pub view Portrait(pot: Pot) {
     style.width="{F64(radius) / 50.0}em"
     aria-hidden="true"
   >
-    <Profile pot={pot}/>
+    <Profile pot={pot} heat={heat}/>
   </svg>
 }

@@ -1,0 +1,64 @@
+.opening { width: fit-content; min-width: min(34rem, 94vw); max-width: min(74rem, 96vw); max-height: 94dvh; padding: 0; background: var(--panel) }
+h2 { margin: 0; outline: none; font-size: 1.6rem }
+
+.night {
+  display: grid;
+  justify-items: center;
+  gap: 1.5rem;
+  padding: 1.75rem;
+  overflow: hidden;
+  background: radial-gradient(circle at 50% 58%, #7a2e12, #1b1226 68%);
+  color: #ffe9cf;
+}
+
+hgroup { margin: 0; padding: 1.1rem 1.25rem 0 }
+.racks { padding: 0 1.25rem 0.75rem }
+h3 { margin-top: 0.6rem; color: var(--muted-foreground); font-size: 0.9rem }
+
+.rack { display: flex; flex-wrap: wrap; row-gap: 0.5rem }
+
+.rack li {
+  display: flex;
+  flex-direction: column;
+  align-items: center;
+  width: 5.25rem;
+  margin: 0;
+  font-size: 0.85rem;
+  line-height: 1.3;
+}
+
+.stand {
+  display: flex;
+  flex: 1;
+  align-items: end;
+  justify-content: center;
+  width: 100%;
+  margin-block: 0.25rem;
+  border-bottom: 6px solid var(--plank);
+  font-size: 2.3rem;
+}
+
+.grade { padding-inline: 0.3rem; border-radius: 1rem; font-size: 0.7rem; white-space: nowrap }
+.grade-prize { background: #ffd766; color: #4a2c00; font-weight: 700 }
+.grade-second, .grade-waster, .loss { color: var(--loss) }
+small { color: var(--muted-foreground); font-size: 0.7rem }
+
+.reckoning {
+  position: sticky;
+  bottom: 0;
+  display: grid;
+  grid-template-columns: minmax(0, 17rem) auto;
+  align-items: end;
+  justify-content: space-between;
+  gap: 1rem;
+  padding: 0.75rem 1.25rem;
+  background: var(--well);
+}
+
+@media (prefers-reduced-motion: no-preference) {
+  .rack li { animation: cool 0.7s ease-out backwards }
+}
+
+@keyframes cool {
+  from { opacity: 0; translate: 0 0.5rem; filter: sepia(1) saturate(5) brightness(1.4) }
+}

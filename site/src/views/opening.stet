@@ -1,0 +1,123 @@
+// The firing, and then the opening of the kiln. The week has been settled and saved before this
+// shows, so closing it or reloading changes nothing.
+import widgets/dialog
+import ../game
+import ../rules/report { Line, Report }
+import ../words { dollars, pot_title }
+import ./accounts { Accounts }
+import ./kiln_section { KilnSection }
+import ./pottery { Portrait }
+
+type Stage = closed | burning | open
+
+var stage = Stage.closed
+
+pub fn light_kiln() { @stage = :burning }
+
+task burn {
+  run while @stage == :burning
+
+  await sleep(2800ms)
+  @stage = :open
+}
+
+pub view Opening() {
+  if @stage == :closed { return }
+
+  report = game.studio.last_report else return
+
+  <dialog.AlertDialog class="opening" aria-label="Week {report.week}" on.close={@stage = :closed}>
+    if @stage == :burning and report.was_fired() {
+      <Burning report={report}/>
+    } else {
+      <Results report={report}/>
+    }
+  </dialog.AlertDialog>
+}
+
+view Burning(report: Report) {
+  <div class="night">
+    <h2>"Stoking through the night…"</h2>
+    <KilnSection
+      kiln={report.kiln}
+      pots={Map.of(report.lines, line => (line.id, line.pot))}
+      is_burning={true}
+    />
+    <button on.click={@stage = :open}>"Open the kiln"</button>
+  </div>
+}
+
+view Results(report: Report) {
+  <div class="results">
+    <hgroup>
+      <h2 tabindex="-1" autofocus>
+        if report.was_fired() { "The kiln is open" } else { "The kiln stayed cold" }
+      </h2>
+      <p id="summary">{summary(report)}</p>
+    </hgroup>
+    <div class="racks">
+      for shelf in reverse 0..report.kiln.shelving.count {
+        <Rack
+          title="Shelf {shelf + 1}"
+          lines={report.lines.filter(line => line.fired?.spot.shelf == shelf)}
+        />
+      }
+      <Rack title="Not fired in time" lines={report.lines.filter(line => line.fired is none)}/>
+    </div>
+    <div class="reckoning">
+      <Accounts totals={report.totals()}/>
+      <button class="primary" on.click={@stage = :closed}>"On to week {report.week + 1}"</button>
+    </div>
+  </div>
+}
+
+fn summary(report: Report) -> Text {
+  if not report.was_fired() {
+    return "You saved the wood, and spent week {report.week} on odd jobs."
+  }
+
+  (totals, drift) = (report.totals(), report.drift)
+  ran = if drift == 0 {
+    "just as forecast"
+  } else {
+    "{drift.abs()}° {if drift > 0 { "hot" } else { "cool" }}"
+  }
+
+  "The fire ran {ran}, and {totals.good_pots} of {totals.pots} came out fine or better."
+}
+
+view Rack(title: Str, lines: List<Line>) {
+  if lines.is_empty() { return }
+  <h3>{title}</h3>
+  <ul class="bare-list rack">
+    for index, line in lines.sorted_by(line => line.fired?.spot.x else 0) {
+      <li style.animation-delay="{45 * index}ms"><Piece line={line}/></li>
+    }
+  </ul>
+}
+
+view Piece(line: Line) {
+  title = pot_title(line.pot, none)
+
+  <span
+    class="stand"
+    role="img"
+    aria-label={title}
+    data-tip="{title}, best at {line.pot.glaze.ideal}°"
+  >
+    <Portrait pot={line.pot} heat={line.fired?.heat}/>
+  </span>
+  if line.fired is some(fired) {
+    <span class="grade grade-{fired.grade().name}">"{fired.grade().label} {fired.heat}°"</span>
+  }
+  <strong class.loss={line.amount < 0}>{dollars(line.amount)}</strong>
+  <small>
+    match line.fate {
+      :sold => "sold"
+      :half_price => "half price"
+      :scrapped => "scrapped"
+      :returned(owner) => "back to {owner.label}"
+      :compensated(owner) => "paid to {owner.label}"
+    }
+  </small>
+}

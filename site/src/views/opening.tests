@@ -1,0 +1,62 @@
+import test_tabs { BrowserTab, css, open_tab, wait }
+import ../player { go_to, pack, show_shelf }
+
+with test_tabs
+
+// The first week's fire runs 3 degrees hot, which takes Tomo's second mug from 1288 to 1291.
+fn fire_a_mixed_load() -> BrowserTab {
+  tab = open_tab("/")
+  go_to(tab, "Neighbors")
+  tab.click("Rent to Tomo for $64")
+  pack(tab, "Tomo’s tenmoku mug", [(80, 245), (155, 75)])
+  pack(tab, "Honey mug", [(385, 55)])
+  show_shelf(tab, 2)
+  pack(tab, "Honey mug", [(110, 75)])
+  expect tab.texts(css("#forecast dd")) == ["$18", "$32", "−$150", "−$100"]
+  tab.click("Fire 4 pots")
+  tab
+}
+
+test "the open kiln shows each pot's heat, grade and fate, and the accounts add up" {
+  tab = fire_a_mixed_load()
+  expect tab.is_visible("Stoking through the night…")
+  wait(3s)
+  expect tab.texts(css("#summary")) == ["The fire ran 3° hot, and 2 of 4 came out fine or better."]
+  expect tab.texts(css(".racks h3, .rack li")) == [
+    "Shelf 2",
+    "Waster 1293° $0 scrapped",
+    "Shelf 1",
+    "Prize 1274° $16 back to Tomo",
+    "Second 1291° −$30 paid to Tomo",
+    "Prize 1198° $18 sold",
+  ]
+  expect tab.count(css(".rack .overfired")) == 2 and tab.count(css(".rack .bloom")) == 2
+  expect tab.texts(css(".opening dd")) == ["$18", "$16", "−$30", "−$150", "−$146"]
+
+  tab.click("On to week 2")
+  expect tab.texts(css("#cash")) == ["−$26"] and tab.texts(css(".pile .owner")) == ["Tomo’s, due"]
+}
+
+test "a reload while the kiln burns neither loses the firing nor repeats it" {
+  tab = fire_a_mixed_load()
+  tab.reload()
+  wait(5s)
+  expect tab.texts(css("#week, #cash")) == ["2", "−$26"]
+}
+
+test "a cold week lists the pieces that missed it" {
+  tab = open_tab("/")
+  go_to(tab, "Neighbors")
+  tab.click("Rent to Wren for $85")
+  tab.click("Let the week pass")
+  tab.click("Go ahead and pay")
+  expect tab.texts(css(".racks h3, .rack li")) == ["Not fired in time", "−$160 paid to Wren"]
+  expect tab.texts(css(".opening dd")) == ["$0", "$0", "−$160", "$40", "−$120"]
+}
+
+test "a double click ends only one week" {
+  tab = open_tab("/")
+  tab.double_click("Let the week pass")
+  tab.click("On to week 2")
+  expect tab.texts(css("#week, #cash")) == ["2", "$160"]
+}
