@@ -1,5 +1,18 @@
 // The steps that the page tests share.
-import test_tabs { BrowserTab, css }
+import json
+import test_tabs { BrowserTab, css, open_blank_tab }
+import ./rules/studio { Studio }
+
+pub fn open_saved(saved: Str) -> BrowserTab {
+  tab = open_blank_tab()
+  tab.store(:local, "one-full-kiln", saved)
+  tab.visit("/")
+  tab
+}
+
+pub fn open_with_cash(cash: Int) -> BrowserTab {
+  open_saved(json.encode(Studio()).replace(`"own_money":120`, "\"own_money\":{cash}"))
+}
 
 pub fn pile(title: Str) -> Text { css(".pile[aria-label^=\"{title},\"]") }
 

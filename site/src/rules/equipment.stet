@@ -29,3 +29,23 @@ pub table Crew | label: Str         | price: Int | hours: Int {
   apprentice   | "An apprentice"    | 300        | 28
   thrower      | "A second thrower" | 900        | 50
 }
+
+pub type Upgrade = shelving(Shelving) | burner(Burner) | crew(Crew) | chamber(Chamber)
+
+pub fn Upgrade.label(self) -> Text {
+  match self {
+    :shelving(it) => it.label
+    :burner(it) => it.label
+    :crew(it) => it.label
+    :chamber(it) => it.label
+  }
+}
+
+pub fn Upgrade.price(self) -> Int {
+  match self {
+    :shelving(it) => it.price
+    :burner(it) => it.price
+    :crew(it) => it.price
+    :chamber(it) => it.price
+  }
+}

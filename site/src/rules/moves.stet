@@ -1,4 +1,5 @@
 // What a player can do during a week, as values.
+import ./equipment { Upgrade }
 import ./kiln { Spot }
 import ./ledger { Neighbor }
 import ./pots { Glaze, Pot }
@@ -7,6 +8,7 @@ import ./studio { Studio }
 pub type Move =
   | buy_clay
   | buy_glaze(Glaze)
+  | upgrade(Upgrade)
   | throw(Pot)
   | accept(Neighbor)
   | place(id: Int, spot: Spot)
@@ -22,6 +24,7 @@ fn apply(edit studio: Studio, move: Move) {
   match move {
     :buy_clay => studio.buy_clay()
     :buy_glaze(glaze) => studio.buy_glaze(glaze)
+    :upgrade(upgrade) => studio.upgrade(upgrade)
     :throw(pot) => studio.throw(pot)
     :accept(owner) => studio.accept(owner)
     :place(id, spot) => studio.place(id, spot)

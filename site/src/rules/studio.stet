@@ -1,6 +1,6 @@
 // The whole game, and each move that a player can make in it.
 import json { Json }
-import ./equipment { Burner, Crew }
+import ./equipment { Burner, Chamber, Crew, Shelving, Upgrade }
 import ./firing { Fired, fire, heat_at }
 import ./kiln { Kiln, Placed, Spot }
 import ./ledger { Ledger, Neighbor }
@@ -93,6 +93,30 @@ pub fn Studio.buy_clay(edit self) {
 pub fn Studio.buy_glaze(edit self, glaze: Glaze) {
   @pay(glaze.jar_price)
   @coats.get_or_insert(glaze, 0) += coats_in_jar
+}
+
+// The next step up for each kind of equipment that has one.
+pub fn Studio.upgrades(self) -> List<Upgrade> {
+  var next = List<Upgrade>()
+  if Shelving.all.get(Int(@kiln.shelving) + 1) is some(it) { next.push(:shelving(it)) }
+  if Burner.all.get(Int(@burner) + 1) is some(it) { next.push(:burner(it)) }
+  if Crew.all.get(Int(@crew) + 1) is some(it) { next.push(:crew(it)) }
+  if Chamber.all.get(Int(@kiln.chamber) + 1) is some(it) { next.push(:chamber(it)) }
+  next
+}
+
+pub fn Studio.upgrade(edit self, upgrade: Upgrade) {
+  if not @upgrades().has(upgrade) { fail Refusal.gone }
+  @pay(upgrade.price())
+  match upgrade {
+    :shelving(shelving) => @kiln.refit(@kiln.chamber, shelving)
+    :burner(burner) => @burner = burner
+    :crew(crew) => @crew = crew
+    :chamber(chamber) => {
+      @kiln.refit(chamber, @kiln.shelving)
+      @week.market.fame = chamber.fame
+    }
+  }
 }
 
 // What the studio lacks to make this pot, if anything.

@@ -77,3 +77,11 @@ test "a week with no firing burns no wood and earns wages, but the neighbors won
   expect cash == [160, 160 + 40 - 4 * 30, 120]
   expect studio.pots.size == 7 and studio.hours_left() == 14
 }
+
+test "upgrades come in order, and each is bought once" {
+  var studio = Studio { ..Studio(), own_money: 5000 }
+  expect studio.upgrade(:chamber(:hill)) fails Refusal.gone
+  studio.upgrade(:chamber(:arch))
+  expect studio.upgrade(:chamber(:arch)) fails Refusal.gone
+  expect studio.cash() == 4200 and studio.week.market.buyers(:mug) == 12
+}
