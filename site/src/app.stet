@@ -1,4 +1,5 @@
 import widgets/dialog
+import widgets/toasts
 import widgets/tooltips
 import ./hand
 import ./views/bench_panel { BenchPanel }
@@ -29,6 +30,7 @@ view Page() {
     </main>
     <Opening/>
     <dialog.ConfirmDialog/>
+    <toasts.ToastList/>
     <tooltips.Tooltips/>
   </div>
 }

@@ -1,4 +1,5 @@
 // What a player can do during a week, as values.
+import ./apprentice { pack_the_rest }
 import ./equipment { Upgrade }
 import ./kiln { Spot }
 import ./ledger { Neighbor }
@@ -13,6 +14,8 @@ pub type Move =
   | accept(Neighbor)
   | place(id: Int, spot: Spot)
   | take_out(id: Int)
+  | unpack
+  | pack_the_rest
 
 // Returns false if the rules refuse the move.
 pub fn make_move(edit studio: Studio, move: Move) -> Bool {
@@ -29,5 +32,7 @@ fn apply(edit studio: Studio, move: Move) {
     :accept(owner) => studio.accept(owner)
     :place(id, spot) => studio.place(id, spot)
     :take_out(id) => studio.take_out(id)
+    :unpack => studio.unpack()
+    :pack_the_rest => if studio.crew != :alone { pack_the_rest(edit studio) }
   }
 }

@@ -166,6 +166,8 @@ pub fn Studio.place(edit self, id: Int, spot: Spot) {
 
 pub fn Studio.take_out(edit self, id: Int) { @kiln.remove(id) }
 
+pub fn Studio.unpack(edit self) { @kiln.unload() }
+
 fn Studio.results(self, drift: Int) -> Map<Int, Fired> {
   fire(@pots, @kiln, @burner, @week.draft, drift)
 }

@@ -1,3 +1,4 @@
+h2 { flex: 1; white-space: nowrap }
 .piles { display: grid; grid-template-columns: repeat(auto-fill, minmax(5.9rem, 1fr)); row-gap: 0.25rem }
 .bare { padding-block: 2.9rem; text-align: center }
 
@@ -26,11 +27,11 @@
   display: flex;
   align-items: end;
   justify-content: center;
-  height: 5.1rem;
+  height: 4.8rem;
   margin-bottom: 0.25rem;
   border-bottom: 7px solid var(--plank);
   font-size: 2.6rem;
 }
 
-.stand :global(svg) { max-height: 4.5rem }
+.stand :global(svg) { max-height: 4.2rem }
 .count { position: absolute; top: 0.7rem; right: 0.7rem; font-size: 0.85rem; font-weight: 700 }

@@ -1,3 +1,4 @@
+import widgets/toasts
 import ../game
 import ../hand
 import ../rules/bench { Pile, piles }
@@ -5,12 +6,33 @@ import ../words { pot_title }
 import ./pot_drag
 import ./pottery { Portrait }
 
+fn ask_apprentice() {
+  hand.let_go()
+  game.play(:pack_the_rest)
+  left = game.studio.pots.size - game.studio.kiln.load.size
+  if left > 0 {
+    toasts.show("Your apprentice found no safe place for {left.with_noun("pot", "pots")}.")
+  }
+}
+
 pub view BenchPanel() {
   live waiting = piles(game.studio)
 
   <section class="panel" id="bench" aria-label="Bench">
     <div class="panel-heading">
       <h2>"On the bench"</h2>
+      if game.studio.crew != :alone {
+        <button class="small" disabled={@waiting.is_empty()} on.click={ask_apprentice()}>
+          "Apprentice, pack these"
+        </button>
+      }
+      <button
+        class="small ghost"
+        disabled={game.studio.kiln.load.is_empty()}
+        on.click={game.play(:unpack)}
+      >
+        "Unpack all"
+      </button>
     </div>
     if @waiting.is_empty() {
       <p class="muted bare">

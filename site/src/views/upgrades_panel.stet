@@ -43,6 +43,7 @@ fn benefit(upgrade: Upgrade) -> Text {
   match upgrade {
     :shelving(it) => "{it.count} shelves, each just {centimeters(it.thickness)} thick, which leaves more height for pots."
     :burner(it) => "The heat fades only {it.fade}° across a shelf, and drifts at most {it.drift}°."
+    :crew(it) if it == :apprentice => "{it.hours} hours at the wheel each week, and help packing."
     :crew(it) => "{it.hours} hours at the wheel each week."
     :chamber(it) => "{it.width / 10} × {centimeters(it.depth)} and {centimeters(it.height)} tall. It draws more buyers and neighbors, and burns {dollars(it.wood)} of wood."
   }
