@@ -5,14 +5,14 @@
 pub table Chamber | label: Str | price: Int | width: Int | depth: Int | height: Int | wood: Int
     | fame: Int {
   backyard | "Backyard kiln"   | 0    | 440 | 300 | 500 | 150 | 1
-  arch     | "Brick arch kiln" | 800  | 540 | 360 | 600 | 260 | 2
-  hill     | "Hill kiln"       | 2200 | 680 | 440 | 720 | 420 | 3
+  arch     | "Brick arch kiln" | 600  | 540 | 360 | 600 | 260 | 2
+  hill     | "Hill kiln"       | 1400 | 740 | 480 | 720 | 420 | 3
 }
 
 pub table Shelving | label: Str           | price: Int | count: Int | thickness: Int {
   fireclay         | "Fireclay slabs"     | 0          | 3          | 40
   cordierite       | "Cordierite shelves" | 220        | 4          | 20
-  carbide          | "Carbide shelves"    | 650        | 5          | 10
+  carbide          | "Carbide shelves"    | 450        | 5          | 10
 }
 
 // The heat falls by `fade` from the firebox to the flue, and by `rise` from the floor to the roof.
@@ -20,14 +20,14 @@ pub table Shelving | label: Str           | price: Int | count: Int | thickness:
 pub table Burner | label: Str           | price: Int | fade: Int | rise: Int | drift: Int {
   hearth         | "Open hearth"        | 0          | 110       | 50        | 12
   grate          | "Iron grate burners" | 280        | 80        | 40        | 7
-  blower         | "Forced-air burners" | 750        | 60        | 30        | 3
+  blower         | "Forced-air burners" | 500        | 60        | 30        | 3
 }
 
 // `hours` is the time at the wheel in each week.
 pub table Crew | label: Str         | price: Int | hours: Int {
   alone        | "Just you"         | 0          | 14
   apprentice   | "An apprentice"    | 300        | 28
-  thrower      | "A second thrower" | 900        | 50
+  thrower      | "A second thrower" | 550        | 50
 }
 
 pub type Upgrade = shelving(Shelving) | burner(Burner) | crew(Crew) | chamber(Chamber)

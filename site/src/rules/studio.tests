@@ -83,5 +83,5 @@ test "upgrades come in order, and each is bought once" {
   expect studio.upgrade(:chamber(:hill)) fails Refusal.gone
   studio.upgrade(:chamber(:arch))
   expect studio.upgrade(:chamber(:arch)) fails Refusal.gone
-  expect studio.cash() == 4200 and studio.week.market.buyers(:mug) == 12
+  expect studio.cash() == 4400 and studio.week.market.buyers(:mug) == 12
 }
