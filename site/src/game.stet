@@ -1,18 +1,41 @@
-// The game in progress, which is saved after every move.
+// The game in progress, which is saved after every move and shared by every tab.
 import storage
+import extra/undo { History }
 import ./rules/moves { Move, make_move }
 import ./rules/studio { Studio }
 
-live save = storage.slot("one-full-kiln", Studio())
+live save = storage.slot("one-full-kiln", Studio(), on.outside_change: @history.clear())
+
+// This only goes back to the start of the week, so a settlement can never be undone.
+pub var history = History<Studio>.new(max_steps: 200)
 
 pub live studio = @save.value
 
 // Returns false if the rules refuse the move.
-pub fn play(move: Move) -> ignorable Bool { @save.change(it => make_move(edit it, move)) }
+pub fn play(move: Move) -> ignorable Bool {
+  @save.read_again()
+  before = copy @studio
+  is_made = @save.change(it => make_move(edit it, move))
+  if @studio != before { @history.record(before) }
+  is_made
+}
+
+pub fn step_back() {
+  @save.read_again()
+  var earlier = copy @studio
+  if @history.undo(edit earlier) { @save.set(earlier) }
+}
+
+pub fn step_forward() {
+  @save.read_again()
+  var later = copy @studio
+  if @history.redo(edit later) { @save.set(later) }
+}
 
 // Ends the week that the player has `seen`. Returns false if another tab has changed it since.
 pub fn end_week(seen: Studio) -> Bool {
   seed = Random.below(Int.max_value())
+  @history.clear()
   @save.change(it => {
     if it != seen { return false }
     it.end_week(seed)

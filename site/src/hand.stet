@@ -8,11 +8,14 @@ import ./rules/outlook { Outlook }
 import ./rules/packing { Landing, land }
 import ./rules/pots { Pot }
 
-pub var shelf = 0
+var chosen_shelf = 0
 pub var held: Int? = none
 
 // Where on the shelf the pointer or the arrow keys are aiming.
 var aim: (Int, Int)? = none
+
+// Undo or another tab can take away the shelf that was chosen.
+pub live shelf = min(@chosen_shelf, game.studio.kiln.shelving.count - 1)
 
 pub live pot: Pot? = if @held is some(id) { game.studio.pots.get(id) } else { none }
 pub live landing = find_landing()
@@ -40,7 +43,7 @@ pub fn outlook_at(standing: Pot, spot: Spot) -> Outlook {
   Outlook(standing.glaze, @heat_map.at(spot.x, spot.y), game.studio.burner)
 }
 
-pub fn show_shelf(index: Int) { @shelf = index.clamp(0, game.studio.kiln.shelving.count - 1) }
+pub fn show_shelf(index: Int) { @chosen_shelf = index }
 
 pub fn pick_up(id: Int) {
   @held = id
@@ -68,4 +71,14 @@ pub fn set_down() {
 pub fn put_on_bench() {
   if @held is some(id) { game.play(:take_out(id)) }
   let_go()
+}
+
+pub fn undo() {
+  let_go()
+  game.step_back()
+}
+
+pub fn redo() {
+  let_go()
+  game.step_forward()
 }

@@ -7,6 +7,7 @@ dl { display: flex; gap: 1.75rem; margin: 0 1rem 0 0 }
 dl div { display: block }
 dt { color: var(--muted-foreground); font-size: 0.72rem }
 dd { margin: 0; font: 700 1.35rem/1.15 var(--font-heading); white-space: nowrap }
+.tools { display: flex }
 .owing { color: var(--loss) }
 
 @media (width < 66rem) {

@@ -1,4 +1,6 @@
+import icons { Icon }
 import ../game
+import ../hand
 import ../words { dollars }
 
 pub view Masthead() {
@@ -15,5 +17,23 @@ pub view Masthead() {
         <dd id="cash" class.owing={game.studio.cash() < 0}>{dollars(game.studio.cash())}</dd>
       </div>
     </dl>
+    <div class="tools">
+      <Tool
+        label="Undo"
+        icon={icons.undo_2}
+        disabled={not game.history.can_undo()}
+        on.click={hand.undo()}
+      />
+      <Tool
+        label="Redo"
+        icon={icons.redo_2}
+        disabled={not game.history.can_redo()}
+        on.click={hand.redo()}
+      />
+    </div>
   </header>
+}
+
+view Tool(label: Str, icon: icons.Drawing, ...button) {
+  <button class="ghost icon" aria-label={label} data-tip={label} ...><Icon name={icon}/></button>
 }

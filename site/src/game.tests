@@ -1,0 +1,52 @@
+import json
+import test_tabs { css, open_tab }
+import ./player { go_to, open_with_cash, pack, shelves, show_shelf }
+
+with test_tabs
+
+test "moves are undone and redone one at a time" {
+  tab = open_tab("/")
+  tab.click("Buy 10 kg, $10")
+  pack(tab, "Honey mug", [(385, 55)])
+  tab.click("Undo")
+  expect shelves(tab)[0] == "empty" and tab.texts(css("#cash")) == ["$110"]
+  tab.click("Undo")
+  expect tab.texts(css("#cash")) == ["$120"] and tab.is_disabled("Undo")
+  for _ in 0..2 { tab.click("Redo") }
+  expect shelves(tab)[0] == "1 pot, 10 cm" and tab.is_disabled("Redo")
+}
+
+test "a week that has ended can't be undone" {
+  tab = open_tab("/")
+  tab.click("Buy 10 kg, $10")
+  tab.click("Let the week pass")
+  tab.click("On to week 2")
+  expect tab.is_disabled("Undo")
+}
+
+test "nor can a week that another tab ended while this one was asleep" {
+  tab = open_tab("/")
+  tab.click("Buy 10 kg, $10")
+  var elsewhere = Studio()
+  elsewhere.end_week(1)
+  tab.store(:local, "one-full-kiln", json.encode(elsewhere), is_heard: false)
+  tab.click("Undo")
+  expect tab.texts(css("#week, #cash")) == ["2", "$160"]
+}
+
+test "undoing new shelves leaves a shelf in view that still exists" {
+  tab = open_with_cash(220)
+  go_to(tab, "Upgrades")
+  tab.click("Buy for $220")
+  show_shelf(tab, 4)
+  tab.click("Undo")
+  expect tab.name_of(css("#shelf")) == "Shelf 3 from above"
+}
+
+test "the game goes on when the browser can't save it" {
+  tab = open_tab("/")
+  tab.click("Buy 10 kg, $10")
+  tab.set_storage_full(true)
+  for _ in 0..2 { tab.click("Throw one cobalt bowl") }
+  expect tab.is_visible("Cobalt bowl, 2 on the bench")
+}
