@@ -1,7 +1,7 @@
 import widgets/dialog
 import widgets/toasts
 import widgets/tooltips
-import ./hand
+import ./keys
 import ./views/bench_panel { BenchPanel }
 import ./views/fire_art { Bricks }
 import ./views/forecast_panel { ForecastPanel }
@@ -13,7 +13,7 @@ import ./views/shelf_panel { ShelfPanel }
 import ./views/workshop { Workshop }
 
 view Page() {
-  <div class="studio" on.keydown.escape={hand.let_go()}>
+  <div class="studio" on.keydown={keys.press(event, keys.anywhere)}>
     <Paints/>
     <Bricks/>
     <Masthead/>

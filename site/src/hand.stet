@@ -15,7 +15,7 @@ pub var held: Int? = none
 var aim: (Int, Int)? = none
 
 // Undo or another tab can take away the shelf that was chosen.
-pub live shelf = min(@chosen_shelf, game.studio.kiln.shelving.count - 1)
+pub live shelf = @chosen_shelf.clamp(0, game.studio.kiln.shelving.count - 1)
 
 pub live pot: Pot? = if @held is some(id) { game.studio.pots.get(id) } else { none }
 pub live landing = find_landing()
@@ -55,6 +55,13 @@ pub fn let_go() { @held = none }
 pub fn aim_at(x: Int, y: Int) {
   chamber = game.studio.kiln.chamber
   @aim = (x.clamp(0, chamber.width), y.clamp(0, chamber.depth))
+}
+
+// Moves the aim, which starts from the middle of the shelf.
+pub fn nudge(across: Int, along: Int) {
+  chamber = game.studio.kiln.chamber
+  (x, y) = @aim else (chamber.width / 2, chamber.depth / 2)
+  aim_at(x + across, y + along)
 }
 
 pub fn aim_away() { @aim = none }

@@ -1,6 +1,7 @@
 import widgets/toasts
 import ../game
 import ../hand
+import ../keys
 import ../rules/bench { Pile, piles }
 import ../words { pot_title }
 import ./pot_drag
@@ -57,7 +58,11 @@ view PileButton(pile: Pile) {
     aria-pressed={@is_held}
     on.pointerdown={pot_drag.press(pile.ids[0], event)}
     on.touchmove={if pot_drag.is_dragging { event.prevent_default() }}
-    on.click={if @is_held { hand.let_go() } else { hand.pick_up(pile.ids[0]) }}
+    on.click={
+      if @is_held { return hand.let_go() }
+      is_by_key = event.click_count == 0
+      if is_by_key { keys.pick_up(pile.ids[0]) } else { hand.pick_up(pile.ids[0]) }
+    }
   >
     <span class="stand">
       <Portrait pot={pile.pot}/>

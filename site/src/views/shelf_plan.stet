@@ -1,6 +1,7 @@
 // One shelf from above, inside the kiln's walls. The drawing's units are millimeters on the shelf.
 import ../game
 import ../hand
+import ../keys
 import ../rules/heat { HeatMap }
 import ../rules/kiln { Spot }
 import ../words { outlook_text, pot_title }
@@ -31,6 +32,8 @@ pub view ShelfPlan() {
     viewBox="{-firebox} {-wall} {width} {depth}"
     role="group"
     aria-label="Shelf {hand.shelf + 1} from above"
+    tabindex="-1"
+    on.keydown={if event.target_is_self { keys.press(event, keys.on_shelf) }}
     on.pointermove={aim_at_pixel(event.x, event.y, event.width)}
     on.touchmove={if pot_drag.is_dragging { event.prevent_default() }}
     on.pointerleave={if not pot_drag.is_dragging { hand.aim_away() }}
@@ -62,12 +65,14 @@ view StandingPot(id: Int, spot: Spot) {
     role="button"
     tabindex="0"
     aria-label="{pot_title(pot, terms)} at {outlook_text(pot, outlook)}"
+    on.keydown.enter={keys.pick_up(id)}
+    on.keydown.space.prevent={keys.pick_up(id)}
     on.pointerdown={pot_drag.press(id, event)}
     on.click={
       // With a pot in hand, the click goes on to the shelf and sets that one down beside this.
       if hand.pot is none {
         event.stop_propagation()
-        hand.pick_up(id)
+        keys.pick_up(id)
       }
     }
   >
