@@ -2,8 +2,11 @@ import icons { Icon }
 import ../game
 import ../hand
 import ../words { dollars }
+import ./books { Books }
 
 pub view Masthead() {
+  var shows_books = false
+
   <header>
     <img src="/icon.svg" alt="" width="38" height="38"/>
     <hgroup>
@@ -30,8 +33,10 @@ pub view Masthead() {
         disabled={not game.history.can_redo()}
         on.click={hand.redo()}
       />
+      <Tool label="The books" icon={icons.book_open} on.click={@shows_books = true}/>
     </div>
   </header>
+  if @shows_books { <Books on.close={@shows_books = false}/> }
 }
 
 view Tool(label: Str, icon: icons.Drawing, ...button) {

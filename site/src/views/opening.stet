@@ -14,6 +14,8 @@ var stage = Stage.closed
 
 pub fn light_kiln() { @stage = :burning }
 
+pub fn look_again() { @stage = :open }
+
 task burn {
   run while @stage == :burning
 
