@@ -3,16 +3,18 @@ import json
 import test_tabs { BrowserTab, css, open_blank_tab }
 import ./rules/studio { Studio }
 
-pub fn open_saved(saved: Str) -> BrowserTab {
+pub fn studio_with_cash(cash: Int) -> Studio {
+  json.decode<Studio>(json.encode(Studio()).replace(`"own_money":120`, "\"own_money\":{cash}"))
+}
+
+pub fn open_with(saved: Studio) -> BrowserTab {
   tab = open_blank_tab()
-  tab.store(:local, "one-full-kiln", saved)
+  tab.store(:local, "one-full-kiln", json.encode(saved))
   tab.visit("/")
   tab
 }
 
-pub fn open_with_cash(cash: Int) -> BrowserTab {
-  open_saved(json.encode(Studio()).replace(`"own_money":120`, "\"own_money\":{cash}"))
-}
+pub fn open_with_cash(cash: Int) -> BrowserTab { open_with(studio_with_cash(cash)) }
 
 pub fn pile(title: Str) -> Text { css(".pile[aria-label^=\"{title},\"]") }
 

@@ -77,6 +77,9 @@ pub fn Studio.stock_of(self, form: Form) -> Int {
   @pots.count((id, pot) => pot.form == form and not @ledger.loans.has(id))
 }
 
+// The most good pots that any firing has given.
+pub fn Studio.best_firing(self) -> Int { @books.map(totals => totals.good_pots).max() else 0 }
+
 fn Studio.pay(edit self, price: Int) {
   claim succeeds == (old @cash() >= price)
   claim if fails { identical(self, old self) } else { @cash() == old @cash() - price }

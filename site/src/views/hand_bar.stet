@@ -1,8 +1,9 @@
-// The line under the shelf, which says what would become of the pot in hand.
+// The line under the shelf, which says what would become of the pot in hand, or what to do next.
 import ../game
 import ../hand
 import ../rules/packing { Landing }
 import ../rules/pots { Pot }
+import ../rules/studio { bag_price }
 import ../words { outlook_text, pot_title }
 
 pub view HandBar() {
@@ -14,13 +15,40 @@ pub view HandBar() {
         </strong>
         {advice(pot, hand.landing)}
       } else {
-        "Pick a pot from the bench, and stand it where the heat suits its glaze."
+        {next_step()}
       }
     </p>
     if hand.pot is not none {
       <button class="small" on.click={hand.put_on_bench()}>"Back to the bench"</button>
     }
   </div>
+}
+
+// The most useful thing to say while the player's hands are empty.
+fn next_step() -> Text {
+  studio = game.studio
+  (packed, waiting) = (studio.kiln.load.size, studio.pots.size - studio.kiln.load.size)
+  if studio.pots.is_empty() and studio.cash() < bag_price {
+    return "Money is short. Fire the neighbors’ pots for rent, or let a week pass on odd jobs."
+  }
+
+  if studio.pots.is_empty() {
+    return "The wind has moved the hot spot. Throw pots to suit this week’s heat."
+  }
+
+  if packed == 0 {
+    return "Pick a pot from the bench, and stand it where the heat suits its glaze."
+  }
+
+  if waiting > 0 {
+    return "The tallest pot sets a shelf’s height, so keep tall pots together."
+  }
+
+  if not studio.week.offers.is_empty() {
+    return "The wood costs the same full or empty. Throw more pots, or rent the gaps to a neighbor."
+  }
+
+  "Everything is packed. Move any pot that you’re unsure of, and light the fire."
 }
 
 fn advice(pot: Pot, landing: Landing?) -> Text {

@@ -1,6 +1,7 @@
 import icons { Icon }
 import ../game
 import ../hand
+import ../rules/report { full_kiln }
 import ../words { dollars }
 import ./books { Books }
 
@@ -18,6 +19,10 @@ pub view Masthead() {
       <div>
         <dt>"Cash"</dt>
         <dd id="cash" class.owing={game.studio.cash() < 0}>{dollars(game.studio.cash())}</dd>
+      </div>
+      <div data-tip="Bring {full_kiln} fine or prize pots out of one firing to win.">
+        <dt>"Best firing"</dt>
+        <dd id="best">"{game.studio.best_firing()} of {full_kiln}"</dd>
       </div>
     </dl>
     <div class="tools">

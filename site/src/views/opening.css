@@ -12,6 +12,10 @@ h2 { margin: 0; outline: none; font-size: 1.6rem }
 }
 
 hgroup { margin: 0; padding: 1.1rem 1.25rem 0 }
+.triumph { padding-block: 1.5rem; background: linear-gradient(100deg, #fde188, #f9a53a 70%, #e66835); text-align: center }
+.triumph h2 { font-size: 2.6rem }
+.triumph :is(h2, p) { max-width: none; color: #3a1c08 }
+
 .racks { padding: 0 1.25rem 0.75rem }
 h3 { margin-top: 0.6rem; color: var(--muted-foreground); font-size: 0.9rem }
 

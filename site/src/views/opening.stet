@@ -51,11 +51,14 @@ view Burning(report: Report) {
 
 view Results(report: Report) {
   <div class="results">
-    <hgroup>
-      <h2 tabindex="-1" autofocus>
-        if report.was_fired() { "The kiln is open" } else { "The kiln stayed cold" }
-      </h2>
+    <hgroup class.triumph={report.totals().is_full_kiln()}>
+      <h2 tabindex="-1" autofocus>{headline(report)}</h2>
       <p id="summary">{summary(report)}</p>
+      if game.studio.books.first_where(totals => totals.is_full_kiln())?.week == report.week {
+        <p id="victory">
+          "From six mugs to sixty in {report.week} weeks: you’ve won. The studio is yours to keep running."
+        </p>
+      }
     </hgroup>
     <div class="racks">
       for shelf in reverse 0..report.kiln.shelving.count {
@@ -71,6 +74,11 @@ view Results(report: Report) {
       <button class="primary" on.click={@stage = :closed}>"On to week {report.week + 1}"</button>
     </div>
   </div>
+}
+
+fn headline(report: Report) -> Text {
+  if report.totals().is_full_kiln() { return "One full kiln!" }
+  if report.was_fired() { "The kiln is open" } else { "The kiln stayed cold" }
 }
 
 fn summary(report: Report) -> Text {

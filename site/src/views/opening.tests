@@ -1,5 +1,8 @@
 import test_tabs { BrowserTab, css, open_tab, wait }
-import ../player { go_to, pack, show_shelf }
+import ../player { go_to, open_with, pack, show_shelf, studio_with_cash }
+import ../rules/apprentice { pack_the_rest }
+import ../rules/pots { Glaze, Pot }
+import ../rules/studio { Studio }
 
 with test_tabs
 
@@ -59,4 +62,33 @@ test "a double click ends only one week" {
   tab.double_click("Let the week pass")
   tab.click("On to week 2")
   expect tab.texts(css("#week, #cash")) == ["2", "$160"]
+}
+
+// A hill kiln that holds this many mugs, all in good heat.
+fn hill_kiln_with(mugs: Int) -> Studio {
+  var studio = studio_with_cash(9000)
+  while studio.upgrades().first() is some(upgrade) { studio.upgrade(upgrade) }
+  while studio.pots.size < 100 {
+    if studio.hours_left() == 0 { studio.end_week(1) }
+    glaze = Glaze.all[2 + studio.pots.size % 3]
+    studio.buy_clay()
+    studio.buy_glaze(glaze)
+    studio.throw(Pot { form: :mug, glaze })
+  }
+
+  pack_the_rest(edit studio)
+  for id in studio.kiln.load.keys()[mugs..] { studio.take_out(id) }
+  studio
+}
+
+test "sixty good pots win the game, and fifty-nine don't" {
+  mugs = each(59, 60)
+  tab = open_with(hill_kiln_with(mugs))
+  tab.click("Fire {mugs} pots")
+  tab.click("Open the kiln")
+  expect tab.is_visible("One full kiln!") == (mugs == 60)
+  expect tab.is_visible(css("#victory", showing: "in 2 weeks")) == (mugs == 60)
+  expect tab.count(css(".rack li")) == mugs
+  tab.click("On to week 3")
+  expect tab.texts(css("#best")) == ["{mugs} of 60"]
 }
