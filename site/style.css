@@ -17,6 +17,8 @@
 
 html, body { background: var(--paper) }
 
+dialog { background: var(--panel) }
+
 h1, h2, h3, p { margin: 0 }
 h2 { font-size: 1.2rem }
 

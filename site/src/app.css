@@ -21,3 +21,5 @@ main > div { display: grid; grid-template-columns: minmax(0, 1fr); gap: 0.75rem 
   .studio { padding-inline: 0.5rem }
   main { grid-template: "packing" "workshop" "firing" / minmax(0, 1fr) }
 }
+
+.alert { margin-bottom: 0.75rem }

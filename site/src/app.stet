@@ -1,6 +1,7 @@
 import widgets/dialog
 import widgets/toasts
 import widgets/tooltips
+import ./game
 import ./keys
 import ./views/bench_panel { BenchPanel }
 import ./views/fire_art { Bricks }
@@ -17,6 +18,11 @@ view Page() {
     <Paints/>
     <Bricks/>
     <Masthead/>
+    if game.is_save_unreadable {
+      <p class="alert warning" role="alert">
+        "Your saved game couldn’t be read, so this is a new one."
+      </p>
+    }
     <main>
       <div class="workshop"><Workshop/></div>
       <div class="packing">

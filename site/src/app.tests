@@ -1,4 +1,5 @@
 import test_tabs { css, open_tab }
+import ./player { pack }
 
 with test_tabs
 
@@ -14,4 +15,40 @@ test "each shelf has its own forecast, which is cooler higher up" {
   expect tab.texts(css(".corner")) == ["1291°", "1176°"]
   tab.click(css("[role=tab]", showing: "Shelf 3"))
   expect tab.texts(css(".corner")) == ["1283°", "1168°"]
+}
+
+test "the help shows a jug at every grade" {
+  tab = open_tab("/")
+  tab.click("How to play")
+  expect tab.texts(css("figure li"))[..4]
+    == ["1310° Waster $0", "1286° Second $18", "1274° Fine $45", "1250° Prize $68"]
+}
+
+test "a new game has to be confirmed" {
+  tab = open_tab("/")
+  for button in ["Buy 10 kg, $10", "How to play", "New game", "Cancel"] { tab.click(button) }
+  expect tab.texts(css("#cash")) == ["$110"]
+  for button in ["New game", "Start again"] { tab.click(button) }
+  expect tab.texts(css("#cash")) == ["$120"] and tab.is_disabled("Undo")
+}
+
+test "a saved game whose pots overlap is refused, and the page says so" {
+  tab = open_tab("/")
+  pack(tab, "Honey mug", [(385, 55), (385, 245)])
+  expect tab.count(css(".alert")) == 0
+  saved = tab.stored(:local, "one-full-kiln") else panic("The game wasn't saved.")
+  tab.store(:local, "one-full-kiln", saved.replace(`"y":245`, `"y":100`))
+  tab.reload()
+  expect tab.texts(css(".alert")) == ["Your saved game couldn’t be read, so this is a new one."]
+}
+
+test "the page fits a phone" {
+  tab = open_tab("/")
+  tab.resize(360, 740)
+  expect not tab.overflows_horizontally(css("html"))
+}
+
+test "random use doesn't break the page" {
+  set_time_limit(120s)
+  open_tab("/").run_random_steps(60)
 }

@@ -10,6 +10,7 @@ live save = storage.slot("one-full-kiln", Studio(), on.outside_change: @history.
 pub var history = History<Studio>.new(max_steps: 200)
 
 pub live studio = @save.value
+pub live is_save_unreadable = @save.is_unreadable
 
 // Returns false if the rules refuse the move.
 pub fn play(move: Move) -> ignorable Bool {
@@ -41,4 +42,9 @@ pub fn end_week(seen: Studio) -> Bool {
     it.end_week(seed)
     true
   })
+}
+
+pub fn start_over() {
+  @history.clear()
+  @save.set(Studio())
 }

@@ -4,9 +4,11 @@ import ../hand
 import ../rules/report { full_kiln }
 import ../words { dollars }
 import ./books { Books }
+import ./help { Help }
 
 pub view Masthead() {
   var shows_books = false
+  var shows_help = false
 
   <header>
     <img src="/icon.svg" alt="" width="38" height="38"/>
@@ -39,8 +41,10 @@ pub view Masthead() {
         on.click={hand.redo()}
       />
       <Tool label="The books" icon={icons.book_open} on.click={@shows_books = true}/>
+      <Tool label="How to play" icon={icons.circle_question_mark} on.click={@shows_help = true}/>
     </div>
   </header>
+  if @shows_help { <Help on.close={@shows_help = false}/> }
   if @shows_books { <Books on.close={@shows_books = false}/> }
 }
 
