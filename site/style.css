@@ -17,10 +17,10 @@
 
 html, body { background: var(--paper) }
 
-dialog { background: var(--panel) }
+dialog { --background: var(--panel); --card: var(--panel); --popover: var(--panel); background: var(--panel) }
 
 h1, h2, h3, p { margin: 0 }
-h2 { font-size: 1.2rem }
+h2 { font-family: var(--font-heading); font-size: 1.25rem }
 
 .panel {
   display: grid;

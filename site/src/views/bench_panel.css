@@ -35,3 +35,7 @@ h2 { flex: 1; white-space: nowrap }
 
 .stand :global(svg) { max-height: 4.2rem }
 .count { position: absolute; top: 0.7rem; right: 0.7rem; font-size: 0.85rem; font-weight: 700 }
+
+@media (width < 46rem) {
+  h2:has(+ button + button) { flex-basis: 100% }
+}

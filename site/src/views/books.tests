@@ -26,7 +26,9 @@ test "the books list each week and each piece once, with the newest first" {
 
   expect tab.texts(css(".books tbody tr:has(td + td)"))
     == ["2 0 $0 $0 $0 $40 $40", "1 2 $18 −$52 −$150 $0 −$184"]
+  expect not tab.overflows_horizontally(css(".books div:has(> table)"))
   tab.click("Neighbors’ pieces")
+  expect not tab.overflows_horizontally(css(".books div:has(> table)"))
   expect tab.texts(css(".books tbody tr:has(td + td)")) == [
     "9 Inés 1 $18 $35 compensated −$35",
     "8 Inés 1 $18 $35 compensated −$35",

@@ -5,9 +5,9 @@
 .mouth { fill: color-mix(in srgb, var(--glaze), #140a06 58%); stroke: #fff5; stroke-width: 1.5 }
 
 text { fill: #fff; text-anchor: middle }
-.verdict { font-size: 16px; font-weight: 700 }
+.verdict { font-size: 18px; font-weight: 700 }
 .prize { fill: #ffdf70 }
 .second, .waster { fill: #ffb0a3 }
-.heat { font-size: 13px }
+.heat { font-size: 16px }
 .tag { fill: #fffaf0; stroke: #0006 }
-.owner { fill: #3a2418; font-size: 14px; font-weight: 700 }
+.owner { fill: #3a2418; font-size: 16px; font-weight: 700 }

@@ -35,11 +35,11 @@ pub view Footprint(pot: Pot, owner: Neighbor?, outlook: Outlook?) {
       <text class="verdict {seen.grade.name}" y="1">
         "{seen.grade.label}{if seen.is_at_risk { "?" } else { "" }}"
       </text>
-      <text class="heat" y="17">"{seen.heat}°"</text>
+      <text class="heat" y="19">"{seen.heat}°"</text>
     }
     if owner is some(neighbor) {
-      <rect class="tag" x="-24" y="-41" width="48" height="19" rx="4"/>
-      <text class="owner" y="-27">{neighbor.label}</text>
+      <rect class="tag" x="-27" y="-42" width="54" height="21" rx="4"/>
+      <text class="owner" y="-26">{neighbor.label}</text>
     }
   </g>
 }

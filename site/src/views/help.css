@@ -1,6 +1,6 @@
 .help { width: 40rem; max-width: 96vw; font-size: 0.92rem }
 h2 { outline: none; font-size: 1.6rem }
-ol { display: grid; gap: 0.3rem; padding-inline-start: 1.25rem }
+ol { display: grid; gap: 0.3rem; margin-top: 0.75rem; padding-inline-start: 1.25rem }
 li { margin: 0 }
 
 figure { margin-inline: 0; padding: 0.75rem; border-radius: 10px; background: var(--well) }

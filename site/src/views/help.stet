@@ -62,6 +62,10 @@ view Steps() {
       "The wood is paid for afterward, on credit if need be. Or leave the kiln empty, save up "
       "your pots, and earn {dollars(idle_wages)} from odd jobs."
     </li>
+    <li>
+      <strong>"Grow. "</strong>
+      "Spend the profit on thinner shelves, better burners, more hands and a larger kiln."
+    </li>
   </ol>
 }
 

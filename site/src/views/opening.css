@@ -1,4 +1,8 @@
-.opening { width: fit-content; min-width: min(34rem, 94vw); max-width: min(74rem, 96vw); max-height: 94dvh; padding: 0; background: var(--panel) }
+.opening { width: fit-content; min-width: min(34rem, 94vw); max-width: min(74rem, 96vw); max-height: 94dvh; padding: 0; border: 0 }
+
+/* The next week is already behind the dialog, and would give the result away. */
+.opening::backdrop { background: #150d12e6; backdrop-filter: blur(10px) }
+
 h2 { margin: 0; outline: none; font-size: 1.6rem }
 
 .night {

@@ -3,3 +3,9 @@
 .shelves :global([role="tabpanel"]) { margin: 0; padding: 0 }
 .shelf-tab { display: grid; min-width: 4.4rem; line-height: 1.2; text-align: start }
 .shelf-tab small { color: var(--muted-foreground); font-size: 0.72rem; font-weight: 400 }
+
+@media (width < 46rem) {
+  .shelves :global([role="tablist"]) { gap: 0; justify-content: space-between }
+  .shelf-tab { min-width: 0 }
+  .shelf-tab small { font-size: 0.6rem }
+}
