@@ -42,3 +42,12 @@ test "a pot can be moved to another shelf, and back to the bench" {
   expect shelves(tab) == ["empty", "empty", "empty"]
   expect tab.is_visible("Honey mug, 2 on the bench")
 }
+
+// Along the back wall, clear of both spots, the bottom shelf is at 1291 - x / 4 degrees.
+test "the lit band ends where the held glaze drops a grade, on its hot side and its cool one" {
+  (title, prize_edge, fine_edge) = each(("Honey mug", 372, 300), ("Cobalt mug", 300, 356))
+  tab = open_tab("/")
+  tab.click(pile(title))
+  expect tab.attribute(css(".not-prize"), "d")?.contains("{prize_edge}.0,0.0") == true
+  expect tab.attribute(css(".not-fine"), "d")?.contains("{fine_edge}.0,0.0") == true
+}

@@ -2,3 +2,6 @@
 progress { width: 100% }
 button { height: 2.75rem; font-size: 1rem }
 .primary { font-weight: 700 }
+
+.tally { display: flex; flex-wrap: wrap; gap: 0.25rem }
+.tally li { margin: 0 }

@@ -3,6 +3,8 @@ import icons { Icon }
 import widgets/dialog
 import ../game
 import ../hand
+import ../rules/outlook { Outlook }
+import ../rules/pots { Grade }
 import ../words { dollars }
 import ./accounts { Accounts }
 import ./opening
@@ -40,6 +42,7 @@ pub view ForecastPanel() {
       <h2>"Forecast"</h2>
       <small class="muted">"The fire may drift ±{game.studio.burner.drift}°"</small>
     </div>
+    if @forecast.was_fired() { <Tally/> }
     <Accounts totals={@totals}/>
     <label class="cover">
       "Rent covers {dollars(min(@totals.rent, wood))} of the {dollars(wood)} wood"
@@ -54,4 +57,24 @@ pub view ForecastPanel() {
       <button on.click={end_week()}>"Let the week pass"</button>
     }
   </section>
+}
+
+// The grades across all the shelves, since a tall pot can cool the ones that aren't in view.
+view Tally() {
+  live outlooks = @forecast.lines
+    .filter_map(line => line.fired)
+    .map(fired => Outlook(fired.pot.glaze, fired.heat, game.studio.burner))
+
+  <ul class="bare-list tally">
+    for grade in reverse Grade.all {
+      count = @outlooks.count(outlook => outlook.grade == grade)
+      if count > 0 {
+        <li class="badge" class.success={grade.is_good()} class.danger={not grade.is_good()}>
+          "{count} {grade.name}"
+        </li>
+      }
+    }
+    at_risk = @outlooks.count(outlook => outlook.is_at_risk)
+    if at_risk > 0 { <li class="badge warning">"{at_risk} at risk"</li> }
+  </ul>
 }

@@ -1,5 +1,5 @@
 import test_tabs { css, open_tab }
-import ../player { go_to, pack, shelves }
+import ../player { go_to, pack, shelves, show_shelf }
 
 with test_tabs
 
@@ -40,4 +40,17 @@ test "a week that two tabs both end is only settled once" {
   for tab in [first, second] { tab.click("Let the week pass") }
   for tab in [first, second] { tab.click("Go ahead and pay") }
   expect second.texts(css("#week, #cash")) == ["2", "$55"]
+}
+
+test "the tally shows that a vase has cooled a mug on the shelf above" {
+  tab = open_tab("/")
+  show_shelf(tab, 2)
+  pack(tab, "Celadon mug", [(160, 245)])
+  expect tab.texts(css(".tally li")) == ["1 prize"]
+  go_to(tab, "Neighbors")
+  tab.click("Rent to Wren for $85")
+  show_shelf(tab, 1)
+  pack(tab, "Wren’s oxblood vase", [(65, 150)])
+  expect tab.texts(css(".tally li")) == ["1 fine", "1 second", "1 at risk"]
+  expect tab.texts(css(".standing text")) == ["Fine?", "1298°", "Wren"]
 }
