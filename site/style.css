@@ -9,7 +9,8 @@
   --well: light-dark(#f3e9d7, #3d3029);
   --rule: light-dark(#e0d0b6, #4d3c32);
   --chosen: light-dark(#fbe2c4, #5c3a22);
-  --secondary: light-dark(#ecdcc1, #544237);
+  --secondary: light-dark(#f0e1c8, #544237);
+  --input: light-dark(#857664, #a8988a);
   --plank: light-dark(#b98a56, #7d5836);
   --gain: light-dark(#24693b, #86d39c);
   --loss: light-dark(#b3261e, #ff9d8f);

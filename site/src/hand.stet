@@ -69,10 +69,8 @@ pub fn aim_away() { @aim = none }
 // Sets the held pot down if it fits. If it came from a pile, the next one there is picked up.
 pub fn set_down() {
   (some(id), some(found)) = (@held, @landing) else return
-  pile = piles(game.studio).first_where(pile => pile.ids.has(id))
-  if game.play(:place(id, found.placed.spot)) {
-    @held = pile?.ids.first_where(other => other != id)
-  }
+  alike = piles(game.studio).filter(pile => pile.ids.has(id)).flat_map(pile => copy pile.ids)
+  if game.play(:place(id, found.placed.spot)) { @held = alike.first_where(other => other != id) }
 }
 
 pub fn put_on_bench() {

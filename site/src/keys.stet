@@ -30,6 +30,8 @@ pub const anywhere: List<Command<Action>> = [
   Command { id: :redo, label: "Redo", keys: "mod+shift+z" },
 ]
 
+pub const all = on_shelf + anywhere
+
 var listener = Listener()
 
 pub fn press(event: KeyEvent, commands: [Command<Action>]) {

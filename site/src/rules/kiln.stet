@@ -178,3 +178,34 @@ pub proof fn no_pot_is_crushed(kiln: Kiln, id: Int, placed: Placed, above: Int) 
   stack_grows(kiln.load, kiln.shelving, placed.spot.shelf + 1, above)
   stack_grows(kiln.load, kiln.shelving, placed.spot.shelf + 1, kiln.shelving.count)
 }
+
+spec fn covers(placed: Placed, x: Int, y: Int) -> Bool {
+  (across, along) = (x - placed.spot.x, y - placed.spot.y)
+  across * across + along * along < placed.form.radius * placed.form.radius
+}
+
+// No point of a shelf is under two pots. This doesn't use `are_apart`, so it would catch a slip
+// there.
+pub proof fn no_point_is_shared(kiln: Kiln, i: Int, a: Placed, j: Int, b: Placed, x: Int, y: Int) {
+  require i != j and kiln.load.get(i) == a and kiln.load.get(j) == b
+  claim not (a.spot.shelf == b.spot.shelf and covers(a, x, y) and covers(b, x, y))
+
+  if covers(a, x, y) and covers(b, x, y) {
+    triangle(x - a.spot.x, y - a.spot.y, a.form.radius, x - b.spot.x, y - b.spot.y, b.form.radius)
+  }
+}
+
+// If (ux, uy) is shorter than r, and (vx, by) than s, then their difference is shorter than r + s.
+proof fn triangle(ux: Int, uy: Int, r: Int, vx: Int, vy: Int, s: Int) {
+  require r > 0 and s > 0 and ux * ux + uy * uy < r * r and vx * vx + vy * vy < s * s
+
+  spec gap = (ux - vx) * (ux - vx) + (uy - vy) * (uy - vy)
+  claim gap < (r + s) * (r + s)
+
+  spec weighted = s * (ux * ux + uy * uy) + r * (vx * vx + vy * vy)
+  spec slack = (s * ux + r * vx) * (s * ux + r * vx) + (s * uy + r * vy) * (s * uy + r * vy)
+  prove r * s * gap == (r + s) * weighted - slack
+  prove slack >= 0
+  prove weighted < r * s * (r + s)
+  prove r * s * gap < r * s * ((r + s) * (r + s))
+}

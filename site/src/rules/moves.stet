@@ -19,6 +19,9 @@ pub type Move =
 
 // Returns false if the rules refuse the move.
 pub fn make_move(edit studio: Studio, move: Move) -> Bool {
+  // Only the end of a week settles a piece, and nothing ever changes what was agreed for it.
+  claim every id, loan in old studio.ledger.loans { studio.ledger.loans.get(id) == loan }
+
   apply(edit studio, move) catch _ { return false }
   true
 }

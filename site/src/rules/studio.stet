@@ -193,6 +193,8 @@ pub fn Studio.end_week(edit self, seed: Int) {
     @ledger.loans.get(id) == loan.after(before.week.number, true_grade(before, id))
   }
 
+  claim every id, _ in @ledger.loans { before.ledger.loans.has(id) }
+
   // The studio's own pots are gone if they were fired, and otherwise they're still on the bench.
   claim every id, _ in before.pots {
     before.ledger.loans.has(id) or @pots.has(id) != before.kiln.load.has(id)

@@ -33,7 +33,7 @@ pub view Help(on.close) {
     <GradeChart/>
     <details>
       <summary>"Keys"</summary>
-      <shortcuts.Sheet commands={keys.on_shelf + keys.anywhere}/>
+      <shortcuts.Sheet commands={keys.all}/>
     </details>
     <footer>
       <button class="ghost" on.click={start_over()}>"New game"</button>

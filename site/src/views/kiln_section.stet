@@ -25,6 +25,7 @@ pub view KilnSection(
     for shelf in 0..kiln.shelving.count {
       <g
         class="level"
+        role="presentation"
         class.selected={selected == shelf}
         transform="translate(0 {-kiln.elevation(shelf)})"
         on.click={on.select(shelf)}

@@ -30,13 +30,14 @@ pub view ShelfPlan() {
     id="shelf"
     class.holding={hand.pot is not none}
     viewBox="{-firebox} {-wall} {width} {depth}"
-    role="group"
+    role="application"
     aria-label="Shelf {hand.shelf + 1} from above"
     tabindex="-1"
     on.keydown={if event.target_is_self { keys.press(event, keys.on_shelf) }}
     on.pointermove={aim_at_pixel(event.x, event.y, event.width)}
     on.touchmove={if pot_drag.is_dragging { event.prevent_default() }}
     on.pointerleave={if not pot_drag.is_dragging { hand.aim_away() }}
+    // allow(a11y): Enter does the same as this click, by way of `keys.on_shelf`.
     on.click={
       aim_at_pixel(event.x, event.y, event.width)
       hand.set_down()
