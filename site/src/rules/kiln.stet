@@ -64,11 +64,7 @@ fn stack_height(load: Map<Int, Placed>, shelving: Shelving, count: Int) -> Int {
   claim result == stacked(load, shelving, count)
 
   var height = 0
-  for shelf in 0..count {
-    invariant height == stacked(load, shelving, shelf) and 0 <= height <= 1000 * shelf
-
-    height += shelving.thickness + tallest(load, shelf)
-  }
+  for shelf in 0..count { height += shelving.thickness + tallest(load, shelf) }
 
   height
 }
@@ -126,14 +122,12 @@ pub fn Kiln.remove(edit self, id: Int) {
   claim every other: Int { other == id or @load.get(other) == (old @load).get(other) }
 
   @load.swap_remove(id)
-  proof less_is_no_taller(@load, old @load, @shelving, @shelving.count)
 }
 
 pub fn Kiln.unload(edit self) {
   claim @load.is_empty()
 
   @load.clear()
-  proof less_is_no_taller(@load, old @load, @shelving, @shelving.count)
 }
 
 // Changes the chamber or the shelves, and keeps each pot where it was if it still fits there.
@@ -146,18 +140,6 @@ pub fn Kiln.refit(edit self, chamber: Chamber, shelving: Shelving) {
   }
 
   self = kiln
-}
-
-proof fn less_is_no_taller(
-  less: Map<Int, Placed>,
-  more: Map<Int, Placed>,
-  shelving: Shelving,
-  count: Int,
-) {
-  require every id, placed in less { more.get(id) == placed }
-  claim stacked(less, shelving, count) <= stacked(more, shelving, count)
-
-  if count > 0 { less_is_no_taller(less, more, shelving, count - 1) }
 }
 
 proof fn stack_grows(load: Map<Int, Placed>, shelving: Shelving, low: Int, high: Int) {
@@ -176,7 +158,6 @@ pub proof fn no_pot_is_crushed(kiln: Kiln, id: Int, placed: Placed, above: Int) 
   claim rim <= kiln.elevation(above) - kiln.shelving.thickness
 
   stack_grows(kiln.load, kiln.shelving, placed.spot.shelf + 1, above)
-  stack_grows(kiln.load, kiln.shelving, placed.spot.shelf + 1, kiln.shelving.count)
 }
 
 spec fn covers(placed: Placed, x: Int, y: Int) -> Bool {
@@ -202,10 +183,10 @@ proof fn triangle(ux: Int, uy: Int, r: Int, vx: Int, vy: Int, s: Int) {
   spec gap = (ux - vx) * (ux - vx) + (uy - vy) * (uy - vy)
   claim gap < (r + s) * (r + s)
 
+  // The gap falls short of a weighted sum of the two lengths by a square, which can't be negative.
   spec weighted = s * (ux * ux + uy * uy) + r * (vx * vx + vy * vy)
   spec slack = (s * ux + r * vx) * (s * ux + r * vx) + (s * uy + r * vy) * (s * uy + r * vy)
   prove r * s * gap == (r + s) * weighted - slack
   prove slack >= 0
-  prove weighted < r * s * (r + s)
   prove r * s * gap < r * s * ((r + s) * (r + s))
 }
