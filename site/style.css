@@ -9,8 +9,7 @@
   --well: light-dark(#f3e9d7, #3d3029);
   --rule: light-dark(#e0d0b6, #4d3c32);
   --chosen: light-dark(#fbe2c4, #5c3a22);
-  --secondary: light-dark(#f0e1c8, #544237);
-  --input: light-dark(#857664, #a8988a);
+  --secondary: light-dark(#f8ebd5, #362a23);
   --plank: light-dark(#b98a56, #7d5836);
   --gain: light-dark(#24693b, #86d39c);
   --loss: light-dark(#b3261e, #ff9d8f);
@@ -22,6 +21,8 @@ dialog { --background: var(--panel); --card: var(--panel); --popover: var(--pane
 
 h1, h2, h3, p { margin: 0 }
 h2 { font-family: var(--font-heading); font-size: 1.25rem }
+
+button.small:not(.ghost) { box-shadow: inset 0 0 0 1px var(--rule) }
 
 .panel {
   display: grid;

@@ -26,6 +26,7 @@ pub view ShelfPlan() {
 
   (width, depth) = (firebox + @map.width + flue, @map.depth + 2 * wall)
 
+  // allow(a11y): Enter does the same as a click, by way of `keys.on_shelf`.
   <svg
     id="shelf"
     class.holding={hand.pot is not none}
@@ -37,7 +38,6 @@ pub view ShelfPlan() {
     on.pointermove={aim_at_pixel(event.x, event.y, event.width)}
     on.touchmove={if pot_drag.is_dragging { event.prevent_default() }}
     on.pointerleave={if not pot_drag.is_dragging { hand.aim_away() }}
-    // allow(a11y): Enter does the same as this click, by way of `keys.on_shelf`.
     on.click={
       aim_at_pixel(event.x, event.y, event.width)
       hand.set_down()
