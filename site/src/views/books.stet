@@ -104,8 +104,12 @@ view Pieces() {
   })
 
   live columns = [
-    column("piece", "Piece"), column("owner", "Owner"), column("due", "Week due"),
-    column("fee", "Rent"), column("compensation", "If spoiled"), column("outcome", "Outcome"),
+    column("piece", "Piece"),
+    column("owner", "Owner"),
+    column("due", "Week due"),
+    column("fee", "Rent"),
+    column("compensation", "If spoiled"),
+    column("outcome", "Outcome", width: 170),
     column("paid", "To you"),
   ]
   live table =

@@ -70,3 +70,7 @@ small { color: var(--muted-foreground); font-size: 0.7rem }
 @keyframes cool {
   from { opacity: 0; translate: 0 0.5rem; filter: sepia(1) saturate(5) brightness(1.4) }
 }
+
+@media (width < 46rem) {
+  .racks { padding-inline: 0.75rem }
+}
