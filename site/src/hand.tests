@@ -51,3 +51,21 @@ test "the lit band ends where the held glaze drops a grade, on its hot side and 
   expect tab.attribute(css(".not-prize"), "d")?.contains("{prize_edge}.0,0.0") == true
   expect tab.attribute(css(".not-fine"), "d")?.contains("{fine_edge}.0,0.0") == true
 }
+
+test "the color for 1200 degrees begins where the shelf is that hot, and the key has celadon at 1250" {
+  tab = open_tab("/")
+  expect tab.attribute(css(`#shelf path[fill="#872f68"]`), "d")?.contains("364.0,0.0") == true
+  expect tab.attribute(css(".scale .glaze-celadon"), "style")?.contains("right: 52%") == true
+}
+
+test "a vase that's carried up a shelf is forecast for the stack as it will be" {
+  tab = open_tab("/")
+  player.go_to(tab, "Neighbors")
+  tab.click("Rent to Wren for $85")
+  pack(tab, "Wren’s oxblood vase", [(65, 150)])
+  expect tab.attribute(css(".standing .reach"), "r") == "64"
+  click_shelf(tab, 65, 150)
+  player.show_shelf(tab, 2)
+  tab.point_at(css("#shelf"), 65.0, 150.0)
+  expect tab.texts(css(".held .heat")) == ["1294°"]
+}

@@ -1,5 +1,5 @@
 import test_tabs { css }
-import ../player { go_to, open_with_cash, shelves }
+import ../player { advice, go_to, open_with_cash, pack, shelves, show_shelf }
 
 with test_tabs
 
@@ -13,6 +13,24 @@ test "an apprentice doubles the hours and packs the bench, and the kiln can be u
 
   tab.click("Apprentice, pack these")
   expect tab.is_visible("Fire 6 pots") and tab.count(css(".pile")) == 0
+  expect advice(tab).starts_with("The wood costs the same full or empty.")
   tab.click("Unpack all")
+  expect advice(tab).starts_with("Pick a pot from the bench")
   expect shelves(tab) == ["empty", "empty", "empty"] and tab.count(css(".pile")) == 3
+}
+
+test "the apprentice says how many pots they left out" {
+  tab = open_with_cash(300)
+  for index, title in ["Honey mug", "Honey mug", "Cobalt mug"] {
+    show_shelf(tab, index + 1)
+    pack(tab, title, [(385, 55)])
+  }
+
+  go_to(tab, "Neighbors")
+  tab.click("Rent to Wren for $85")
+  go_to(tab, "Upgrades")
+  tab.click("Hire for $300")
+  tab.click("Apprentice, pack these")
+  expect tab.has_text(css(".toast"), "Your apprentice found no safe place for 1 pot.")
+  expect tab.texts(css(".pile .name")) == ["Oxblood vase"]
 }

@@ -16,6 +16,9 @@ test "the side view rests each shelf on the tallest pot below it" {
   expect tab.attribute(css(".level.selected"), "transform") == "translate(0 -330)"
   expect tab.attribute(css(".level.selected .ware"), "transform") == "translate(150 0)"
   expect tab.attribute(css(".level.selected + .level"), "transform") == "translate(0 -470)"
+
+  tab.click(css(".level.selected + .level"))
+  expect tab.name_of(css("#shelf")) == "Shelf 3 from above"
 }
 
 test "the side view shows what a held pot would do to the stack" {

@@ -37,6 +37,7 @@ test "the open kiln shows each pot's heat, grade and fate, and the accounts add 
   expect tab.texts(css(".opening dd")) == ["$18", "$16", "−$30", "−$150", "−$146"]
 
   tab.click("On to week 2")
+  expect tab.texts(css("#best")) == ["2 of 60"]
   expect tab.texts(css("#cash")) == ["−$26"] and tab.texts(css(".pile .owner")) == ["Tomo’s, due"]
 }
 
