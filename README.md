@@ -42,7 +42,7 @@ don't show that the page never panics.
 - Proved: each pot in the kiln is fired at the forecast for its place, plus a drift that's within the
   burner's limit. The grade goes by how far that is from the glaze's ideal, and a nearer heat never
   lowers a pot's value. A pot that's forecast to be good, and not at risk, survives any such drift.
-- Only tested: the forecast itself, and what the market pays.
+- Only tested: the forecast itself, listing the fired pots in the report, and what the market pays.
 
 **Every neighbor's piece is returned or compensated at the agreed price, exactly once**
 (ledger.stet, studio.stet).

@@ -165,6 +165,12 @@ spec fn covers(placed: Placed, x: Int, y: Int) -> Bool {
   across * across + along * along < placed.form.radius * placed.form.radius
 }
 
+// No pot hangs over an edge. This doesn't use `is_on_shelf`, so it would catch a slip there.
+pub proof fn no_pot_overhangs(kiln: Kiln, id: Int, placed: Placed, x: Int, y: Int) {
+  require kiln.load.get(id) == placed and covers(placed, x, y)
+  claim 0 < x < kiln.chamber.width and 0 < y < kiln.chamber.depth
+}
+
 // No point of a shelf is under two pots. This doesn't use `are_apart`, so it would catch a slip
 // there.
 pub proof fn no_point_is_shared(kiln: Kiln, i: Int, a: Placed, j: Int, b: Placed, x: Int, y: Int) {

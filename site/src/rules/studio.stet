@@ -188,6 +188,8 @@ pub fn Studio.end_week(edit self, seed: Int) {
   spec before = old self
   claim @kiln.load.is_empty() and @week.number == before.week.number + 1
 
+  claim @last_report == before.report_at(before.week.draft.drift(before.burner))
+
   // Each loan is settled by the grade that its glaze took from the heat where it stood.
   claim every id, loan in before.ledger.loans {
     @ledger.loans.get(id) == loan.after(before.week.number, true_grade(before, id))
