@@ -1,7 +1,7 @@
 // How hot it gets at each place in the kiln.
 import json { Json }
 import ./equipment { Burner }
-import ./kiln { Kiln, Spot }
+import ./kiln { Kiln, Spot, shelves_are_in_order }
 
 const firebox_heat = 1295
 const hot_spot_gain = 40
@@ -22,6 +22,13 @@ pub data HeatMap { width: Int, depth: Int, at_firebox: Int, fade: Int, draft: Dr
 
 // A shelf is cooler the higher that it stands, so a tall pot cools every shelf above it.
 pub fn HeatMap.new(kiln: Kiln, burner: Burner, draft: Draft, shelf: Int) -> HeatMap {
+  claim result.width == kiln.chamber.width and result.depth == kiln.chamber.depth
+  claim result.fade == burner.fade and result.draft == draft
+
+  // A shelf that's a third of the way to this kiln's roof has lost a third of the burner's `rise`.
+  claim firebox_heat - result.at_firebox
+    == burner.rise * kiln.elevation(shelf) / kiln.chamber.height
+
   chamber = kiln.chamber
   at_firebox = firebox_heat - burner.rise * kiln.elevation(shelf) / chamber.height
   HeatMap { width: chamber.width, depth: chamber.depth, at_firebox, fade: burner.fade, draft }
@@ -51,4 +58,16 @@ pub fn Draft.drift(self, burner: Burner) -> Int {
   claim -burner.drift <= result <= burner.drift
 
   burner.drift * @luck / 100
+}
+
+// In any kiln, a shelf is never hotter than one below it, and none loses more than the burner's
+// `rise`.
+pub proof fn heat_falls_with_height(kiln: Kiln, burner: Burner, draft: Draft, low: Int, high: Int) {
+  require 0 <= low <= high < kiln.shelving.count
+
+  spec lower = HeatMap(kiln, burner, draft, low)
+  spec upper = HeatMap(kiln, burner, draft, high)
+  claim firebox_heat - burner.rise <= upper.at_firebox <= lower.at_firebox <= firebox_heat
+
+  shelves_are_in_order(kiln, low, high)
 }

@@ -149,6 +149,16 @@ proof fn stack_grows(load: Map<Int, Placed>, shelving: Shelving, low: Int, high:
   if low < high { stack_grows(load, shelving, low, high - 1) }
 }
 
+// The shelves stand in order, between the floor and the roof.
+pub proof fn shelves_are_in_order(kiln: Kiln, low: Int, high: Int) {
+  require 0 <= low <= high < kiln.shelving.count
+  claim 0 < kiln.elevation(low) <= kiln.elevation(high) <= kiln.chamber.height
+
+  stack_grows(kiln.load, kiln.shelving, 0, low)
+  stack_grows(kiln.load, kiln.shelving, low, high)
+  stack_grows(kiln.load, kiln.shelving, high + 1, kiln.shelving.count)
+}
+
 // No pot is crushed: its rim is no higher than the roof, or the underside of any shelf above it.
 pub proof fn no_pot_is_crushed(kiln: Kiln, id: Int, placed: Placed, above: Int) {
   require kiln.load.get(id) == placed and placed.spot.shelf < above <= kiln.shelving.count
