@@ -1,5 +1,5 @@
 import json
-import test_tabs { css, open_tab }
+import test_tabs { BrowserTab, css, open_tab }
 import ./player { go_to, open_with_cash, pack, shelves, show_shelf }
 
 with test_tabs
@@ -24,14 +24,78 @@ test "a week that has ended can't be undone" {
   expect tab.is_disabled("Undo")
 }
 
-test "nor can a week that another tab ended while this one was asleep" {
-  tab = open_tab("/")
-  tab.click("Buy 10 kg, $10")
+// Saves a game whose first week has passed, as another tab would, without this one hearing of it.
+fn end_week_elsewhere(tab: BrowserTab) {
   var elsewhere = Studio()
   elsewhere.end_week(1)
   tab.store(:local, "one-full-kiln", json.encode(elsewhere), is_heard: false)
+}
+
+test "nor can a week that another tab ended while this one was asleep" {
+  tab = open_tab("/")
+  tab.click("Buy 10 kg, $10")
+  end_week_elsewhere(tab)
   tab.click("Undo")
   expect tab.texts(css("#week, #cash")) == ["2", "$160"]
+}
+
+test "a tab that wakes and makes a move can undo only that move" {
+  tab = open_tab("/")
+  end_week_elsewhere(tab)
+  tab.click("Buy 10 kg, $10")
+  expect tab.texts(css("#week, #cash")) == ["2", "$150"]
+  tab.click("Undo")
+  expect tab.texts(css("#week, #cash")) == ["2", "$160"] and tab.is_disabled("Undo")
+}
+
+test "a tab that wakes doesn't end a week that its player hasn't seen" {
+  tab = open_tab("/")
+  end_week_elsewhere(tab)
+  tab.click("Let the week pass")
+  tab.reload()
+  expect tab.texts(css("#week, #cash")) == ["2", "$160"]
+}
+
+fn open_with_a_move_to_redo() -> BrowserTab {
+  tab = open_tab("/")
+  for button in ["Buy 10 kg, $10", "Undo"] { tab.click(button) }
+  expect not tab.is_disabled("Redo")
+  tab
+}
+
+test "Redo doesn't bring back a week that has ended" {
+  tab = open_with_a_move_to_redo()
+  for button in ["Let the week pass", "On to week 2"] { tab.click(button) }
+  expect tab.is_disabled("Redo")
+  tab.press_in("The books", "control+shift+z")
+  expect tab.texts(css("#week, #cash")) == ["2", "$160"]
+}
+
+test "nor one that another tab has ended" {
+  tab = open_with_a_move_to_redo()
+  open_tab("/").click("Let the week pass")
+  expect tab.texts(css("#week, #cash")) == ["2", "$160"] and tab.is_disabled("Redo")
+}
+
+test "nor one that another tab ended while this one was asleep" {
+  tab = open_with_a_move_to_redo()
+  end_week_elsewhere(tab)
+  tab.click("Redo")
+  expect tab.texts(css("#week, #cash")) == ["2", "$160"] and tab.is_disabled("Redo")
+  tab.reload()
+  expect tab.texts(css("#week, #cash")) == ["2", "$160"]
+}
+
+test "a week stays ended even if the browser couldn't save that" {
+  tab = open_with_a_move_to_redo()
+  tab.set_storage_full(true)
+  for button in ["Let the week pass", "On to week 2", "Buy 10 kg, $10", "Undo"] {
+    tab.click(button)
+  }
+
+  expect tab.texts(css("#week, #cash")) == ["2", "$160"] and tab.is_disabled("Undo")
+  tab.press_in("The books", "control+shift+z")
+  expect tab.texts(css("#week, #cash")) == ["2", "$150"]
 }
 
 test "undoing new shelves leaves a shelf in view that still exists" {
