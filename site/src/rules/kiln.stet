@@ -112,6 +112,7 @@ pub fn Kiln.place(edit self, id: Int, placed: Placed) {
   claim succeeds == ((old self).misfit(id, placed) is none)
   claim if fails { identical(self, old self) } else { @load.get(id) == placed }
   claim every other: Int { other == id or @load.get(other) == (old @load).get(other) }
+  claim identical(self, Kiln { ..old self, load: @load })
 
   if @misfit(id, placed) is some(misfit) { fail misfit }
   @load[id] = placed
@@ -120,22 +121,45 @@ pub fn Kiln.place(edit self, id: Int, placed: Placed) {
 pub fn Kiln.remove(edit self, id: Int) {
   claim not @load.has(id)
   claim every other: Int { other == id or @load.get(other) == (old @load).get(other) }
+  claim identical(self, Kiln { ..old self, load: @load })
 
   @load.swap_remove(id)
 }
 
 pub fn Kiln.unload(edit self) {
   claim @load.is_empty()
+  claim identical(self, Kiln { ..old self, load: @load })
 
   @load.clear()
 }
 
+// Whether this chamber and these shelves leave at least the room that the kiln has, every way.
+spec fn is_as_roomy(chamber: Chamber, shelving: Shelving, kiln: Kiln) -> Bool {
+  chamber.width >= kiln.chamber.width
+    and chamber.depth >= kiln.chamber.depth
+    and shelving.count >= kiln.shelving.count
+    and chamber.height - shelving.count * shelving.thickness
+      >= kiln.chamber.height - kiln.shelving.count * kiln.shelving.thickness
+}
+
 // Changes the chamber or the shelves, and keeps each pot where it was if it still fits there.
 pub fn Kiln.refit(edit self, chamber: Chamber, shelving: Shelving) {
+  spec has_room = is_as_roomy(chamber, shelving, old self)
+  claim @chamber == chamber and @shelving == shelving
   claim every id, placed in @load { (old @load).get(id) == placed }
+  claim if has_room {
+    every id, placed in old @load { @load.get(id) == placed }
+  }
 
   var kiln = Kiln { chamber, shelving, load: Map() }
   for id, placed in @load {
+    invariant kiln.chamber == chamber and kiln.shelving == shelving
+    invariant every other, it in kiln.load { @load.get(other) == it }
+    invariant if has_room {
+      every other, it in @load { _rest.has(other) or kiln.load.get(other) == it }
+    }
+
+    prove if has_room { kiln.misfit(id, placed) is none } by { still_fits(self, kiln, id, placed) }
     kiln.place(id, placed) catch _ { continue }
   }
 
@@ -147,6 +171,36 @@ proof fn stack_grows(load: Map<Int, Placed>, shelving: Shelving, low: Int, high:
   claim stacked(load, shelving, low) <= stacked(load, shelving, high)
 
   if low < high { stack_grows(load, shelving, low, high - 1) }
+}
+
+// Leaving the shelves' own thickness aside, part of a load stacks no higher than all of it.
+proof fn part_is_no_taller(whole: Kiln, part: Map<Int, Placed>, shelving: Shelving, count: Int) {
+  require count >= 0 and every id, placed in part { whole.load.get(id) == placed }
+
+  spec used = min(count, whole.shelving.count)
+  claim stacked(part, shelving, count) - count * shelving.thickness
+    <= stacked(whole.load, whole.shelving, used) - used * whole.shelving.thickness
+
+  if count > 0 { part_is_no_taller(whole, part, shelving, count - 1) }
+}
+
+// While a load is moved to a kiln with as much room, each next pot fits.
+proof fn still_fits(from: Kiln, to: Kiln, id: Int, placed: Placed) {
+  require is_as_roomy(to.chamber, to.shelving, from) and from.load.get(id) == placed
+  require every other, it in to.load { from.load.get(other) == it }
+  claim to.misfit(id, placed) is none
+
+  prove every part: Map<Int, Placed> {
+    if every other, it in part { from.load.get(other) == it } {
+      stacked(part, to.shelving, to.shelving.count) <= to.chamber.height
+    }
+  } by {
+    part_is_no_taller(from, part, to.shelving, to.shelving.count)
+  }
+
+  prove is_on_shelf(placed, to.chamber, to.shelving)
+  prove to.is_clear(id, placed)
+  prove to.has_height_for(id, placed)
 }
 
 // The shelves stand in order, between the floor and the roof.

@@ -59,3 +59,17 @@ test "thinner shelves leave the pots where they are, with more room above" {
   kiln.refit(:backyard, :cordierite)
   expect kiln.load.values() == [at(:vase, 1, 100, 100)] and kiln.spare_height() == 170
 }
+
+test "a smaller kiln keeps just the pots that still fit" {
+  var kiln = Kiln()
+  kiln.refit(:hill, :carbide)
+  for id, placed in [
+    at(:mug, 0, 600, 100), at(:vase, 0, 100, 100), at(:bowl, 4, 100, 100), at(:vase, 1, 100, 100),
+    at(:mug, 2, 100, 100),
+  ] {
+    kiln.place(id, placed)
+  }
+
+  kiln.refit(:backyard, :fireclay)
+  expect kiln.load.keys() == [1, 4] and kiln.spare_height() == 30
+}
