@@ -25,6 +25,15 @@ pub Ledger is Json
 
 pub fn Ledger.new() -> Ledger { Ledger { loans: Map() } }
 
+pub fn Terms.has_prices(self) -> Bool { @fee > 0 and @compensation > 0 }
+
+// Whether the piece is due in `week` or in the one after it.
+pub fn Terms.is_due_soon(self, week: Int) -> Bool {
+  claim result == (week <= @due <= week + 1)
+
+  @due == week or (@due > week and @due - 1 == week)
+}
+
 // What the studio has gained from this loan, which is negative for compensation.
 pub fn Loan.payment(self) -> Int {
   match @outcome {

@@ -35,11 +35,27 @@ pub type Studio {
   claim every id, placed in @kiln.load { @pots.get(id)?.form == placed.form }
   // A neighbor's piece is here for just as long as it's unsettled, and that's never past its week.
   claim every id, loan in @ledger.loans { @pots.has(id) == (loan.outcome == :held) }
-  claim every _, loan in @ledger.loans { loan.outcome != :held or @week.number <= loan.terms.due }
-  claim every offer in @week.offers { @week.number <= offer.terms.due }
+  claim every _, loan in @ledger.loans {
+    loan.outcome != :held or loan.terms.is_due_soon(@week.number)
+  }
+  // Every piece has a price each way, whether it's been taken in or is only on offer.
+  claim every _, loan in @ledger.loans { loan.terms.has_prices() }
+  claim every offer in @week.offers { offer.is_sound(@week.number) }
+  // An offer is taken by its owner's name, so no neighbor makes two.
+  // allow(slow-guard): There are only six neighbors, so this stops by the seventh offer.
+  claim every later, offer in @week.offers {
+    every earlier in 0..later { @week.offers[earlier].terms.owner != offer.terms.owner }
+  }
   // No id is used twice.
   claim every id, _ in @pots { id < @next_id }
   claim every id, _ in @ledger.loans { id < @next_id }
+  // Nothing is made from clay, glaze or time that the studio doesn't have.
+  claim @clay >= 0 and 0 <= @hours_used <= @crew.hours
+  claim every _, coats in @coats { coats >= 0 }
+  claim @week.market.fame == @kiln.chamber.fame
+  // The books have each week that has ended, once and in order.
+  claim @books.size + 1 == @week.number
+  claim every index, totals in @books { totals.week == index + 1 }
 
 pub Studio is Json
 

@@ -11,6 +11,9 @@ pub const craze_bonus = 30  // This is a percentage of the price.
 // The `craze` sells for more, and the `wanted` form has twice its usual buyers.
 pub data Market { craze: Glaze, wanted: Form, fame: Int }
 
+// The most that a neighbor brings is four small pots for each point of the largest kiln's fame.
+const most_pieces = 4 * Chamber.hill.fame
+
 // Some identical pieces, which are taken all together or not at all.
 pub data Offer { pot: Pot, count: Int, terms: Terms }
 
@@ -33,6 +36,11 @@ pub fn Market.buyers(self, form: Form) -> Int {
 pub fn Market.price(self, pot: Pot, grade: Grade) -> Int {
   value = pot.value(grade)
   if pot.glaze == @craze { value + (value * craze_bonus + 50) / 100 } else { value }
+}
+
+// Whether a neighbor could make this offer in `week`.
+pub fn Offer.is_sound(self, week: Int) -> Bool {
+  1 <= @count <= most_pieces and @terms.has_prices() and @terms.is_due_soon(week)
 }
 
 // Every game opens with the same gentle week.
@@ -67,7 +75,9 @@ pub fn Week.first() -> Week {
 
 pub fn Week.next(self, chamber: Chamber, seed: Int) -> Week {
   claim result.number == @number + 1
-  claim every offer in result.offers { result.number <= offer.terms.due }
+  claim result.market.fame == chamber.fame
+  claim every offer in result.offers { offer.is_sound(result.number) }
+  claim result.offers.all_distinct(offer => offer.terms.owner)
 
   var rng = random.new(seed)
   number = @number + 1
@@ -78,8 +88,15 @@ pub fn Week.next(self, chamber: Chamber, seed: Int) -> Week {
     fame: chamber.fame,
   }
 
+  callers = rng.sample(Neighbor.all, 2 + chamber.fame)
+  prove every j in 0..callers.size {
+    every i in 0..j { callers[i] != callers[j] }
+  }
+
   var offers = List<Offer>()
-  for owner in rng.sample(Neighbor.all, 2 + chamber.fame) {
+  for at, owner in callers {
+    invariant offers.size == at and every i, offer in offers { offer.terms.owner == callers[i] }
+
     offers.push(random_offer(edit rng, owner, number, chamber.fame))
   }
 
