@@ -1,5 +1,7 @@
-import test_tabs { css, open_tab }
+import json
+import test_tabs { css, open_blank_tab, open_tab }
 import ./player { pack }
+import ./rules/studio { Studio }
 
 with test_tabs
 
@@ -40,6 +42,25 @@ test "a saved game whose pots overlap is refused, and the page says so" {
   tab.store(:local, "one-full-kiln", saved.replace(`"y":245`, `"y":100`))
   tab.reload()
   expect tab.texts(css(".alert")) == ["Your saved game couldn’t be read, so this is a new one."]
+}
+
+test "so is one that no play could give, and the new game in its place can be played" {
+  (before, after) = each(
+    (`"clay":10`, `"clay":-5`),
+    (`"hours_used":0`, `"hours_used":99`),
+    (`"fee":18`, `"fee":-18`),
+    (`"count":3`, `"count":0`),
+    (`"owner":"tomo"`, `"owner":"ines"`),
+    (`"own_money":120`, `"own_money":9223372036854775807`),
+  )
+  damaged = json.encode(Studio()).replace(before, after)
+  tab = open_blank_tab()
+  tab.store(:local, "one-full-kiln", damaged)
+  tab.visit("/")
+  expect tab.texts(css(".alert")) == ["Your saved game couldn’t be read, so this is a new one."]
+  for button in ["Let the week pass", "On to week 2"] { tab.click(button) }
+  expect tab.texts(css("#week, #cash")) == ["2", "$160"] and tab.count(css(".alert")) == 0
+  expect tab.stored(:local, "one-full-kiln.unread") == damaged
 }
 
 test "the page fits a phone" {

@@ -2,9 +2,11 @@
 import storage
 import extra/undo { History }
 import ./rules/moves { Move, make_move }
+import ./rules/saves { read_save }
 import ./rules/studio { Studio }
 
-live save = storage.slot("one-full-kiln", Studio(), on.outside_change: @history.clear())
+live save =
+  storage.slot("one-full-kiln", Studio(), from_text: read_save, on.outside_change: @history.clear())
 
 // This only goes back to the start of the week, so a settlement can never be undone.
 pub var history = History<Studio>.new(max_steps: 200)

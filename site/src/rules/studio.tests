@@ -1,7 +1,3 @@
-// The first version of the game saved this, after three firings and with its kiln packed for
-// another.
-const saved_in_week_4: [u8] = embed "saved_in_week_4.json"
-
 const cobalt_jug = Pot { form: :jug, glaze: :cobalt }
 
 test "a pot takes clay, a coat of glaze and time at the wheel" {
@@ -88,56 +84,4 @@ test "upgrades come in order, and each is bought once" {
   studio.upgrade(:chamber(:arch))
   expect studio.upgrade(:chamber(:arch)) fails Refusal.gone
   expect studio.cash() == 4400 and studio.week.market.buyers(:mug) == 12
-}
-
-test "a game that the first version saved can still be read" {
-  studio = json.decode<Studio>(saved_in_week_4)
-  expect studio.week.number == 4 and studio.cash() == -50 + 54 + 80 + 142
-  expect json.encode(studio).bytes == saved_in_week_4.trim()
-}
-
-// Whether a new game that has taken in Tomo's mugs can be read, once its text has been changed.
-fn is_read_with(before: Str, after: Str) -> Bool {
-  var studio = Studio()
-  studio.accept(:tomo)
-  saved = json.encode(studio)
-  expect saved.contains(before)
-  json.try_decode<Studio>(saved.replace(before, after)) is not none
-}
-
-test is_read_with {
-  `"clay":10`, `"clay":0`                   => true
-  `"clay":10`, `"clay":-1`                  => false
-  `"clay":10`, `"clay":-5`                  => false
-  `["honey",5]`, `["honey",0]`              => true
-  `["honey",5]`, `["honey",-1]`             => false
-  `"hours_used":0`, `"hours_used":14`       => true
-  `"hours_used":0`, `"hours_used":15`       => false
-  `"hours_used":0`, `"hours_used":99`       => false
-  `"hours_used":0`, `"hours_used":-1`       => false
-  `"fame":1`, `"fame":2`                    => false
-  // These are in Inés's offer.
-  `"fee":18`, `"fee":1`                     => true
-  `"fee":18`, `"fee":-18`                   => false
-  `"compensation":35`, `"compensation":0`   => false
-  `"count":3`, `"count":0`                  => false
-  `"count":3`, `"count":12`                 => true
-  `"count":3`, `"count":13`                 => false
-  `35,"due":1`, `35,"due":0`                => false
-  `35,"due":1`, `35,"due":3`                => false
-  `"owner":"ines"`, `"owner":"abe"`         => true
-  `"owner":"ines"`, `"owner":"wren"`        => false
-  // These are in the ledger.
-  `"fee":16`, `"fee":0`                     => false
-  `"compensation":30`, `"compensation":-30` => false
-  `"due":2`, `"due":0`                      => false
-  `"due":2`, `"due":3`                      => false
-  `"held"`, `"returned"`                    => false
-  `"next_id":11`, `"next_id":10`            => false
-}
-
-test "a saved game isn't read if its books skip or repeat a week" {
-  (before, after) = each((`"number":4`, `"number":3`), (`{"week":2,"pots"`, `{"week":1,"pots"`))
-  expect saved_in_week_4.contains(before)
-  expect json.try_decode<Studio>(saved_in_week_4.utf8_lossy().replace(before, after)) is none
 }

@@ -1,0 +1,108 @@
+import ./moves { Move, make_move }
+import ./pots { Pot }
+
+// The first version of the game saved this, after three firings and with its kiln packed for
+// another.
+const saved_in_week_4: [u8] = embed "saved_in_week_4.json"
+
+test "a game that the first version saved can still be read" {
+  studio = read_save(saved_in_week_4.utf8_lossy()) else panic("It was refused.")
+  expect studio.week.number == 4 and studio.cash() == -50 + 54 + 80 + 142
+  expect json.encode(studio).bytes == saved_in_week_4.trim()
+}
+
+// Whether a new game that has taken in Tomo's mugs can be read, once its text has been changed.
+fn is_read_with(before: Str, after: Str) -> Bool {
+  var studio = Studio()
+  studio.accept(:tomo)
+  saved = json.encode(studio)
+  expect saved.contains(before)
+  read_save(saved.replace(before, after)) is not none
+}
+
+test is_read_with {
+  `"own_money":120`, `"own_money":999999999`           => true
+  `"own_money":120`, `"own_money":-999999999`          => true
+  `"own_money":120`, `"own_money":1000000000`          => false
+  `"own_money":120`, `"own_money":9223372036854775807` => false
+  `"own_money":120`, `"own_money":9e18`                => false
+  `"clay":10`, `"clay":0`                              => true
+  `"clay":10`, `"clay":-1`                             => false
+  `"clay":10`, `"clay":-5`                             => false
+  `["honey",5]`, `["honey",0]`                         => true
+  `["honey",5]`, `["honey",-1]`                        => false
+  `"hours_used":0`, `"hours_used":14`                  => true
+  `"hours_used":0`, `"hours_used":15`                  => false
+  `"hours_used":0`, `"hours_used":99`                  => false
+  `"hours_used":0`, `"hours_used":-1`                  => false
+  `"fame":1`, `"fame":2`                               => false
+  // These are in Inés's offer.
+  `"fee":18`, `"fee":1`                                => true
+  `"fee":18`, `"fee":-18`                              => false
+  `"compensation":35`, `"compensation":0`              => false
+  `"count":3`, `"count":0`                             => false
+  `"count":3`, `"count":12`                            => true
+  `"count":3`, `"count":13`                            => false
+  `35,"due":1`, `35,"due":0`                           => false
+  `35,"due":1`, `35,"due":3`                           => false
+  `"owner":"ines"`, `"owner":"abe"`                    => true
+  `"owner":"ines"`, `"owner":"wren"`                   => false
+  // These are in the ledger.
+  `"fee":16`, `"fee":0`                                => false
+  `"compensation":30`, `"compensation":-30`            => false
+  `"due":2`, `"due":0`                                 => false
+  `"due":2`, `"due":3`                                 => false
+  `"held"`, `"returned"`                               => false
+  `"next_id":11`, `"next_id":10`                       => false
+}
+
+test "a saved game isn't read if its books skip or repeat a week" {
+  (before, after) = each((`"number":4`, `"number":3`), (`{"week":2,"pots"`, `{"week":1,"pots"`))
+  expect saved_in_week_4.contains(before)
+  expect read_save(saved_in_week_4.utf8_lossy().replace(before, after)) is none
+}
+
+// A copy of `saved` for each number in it, with just that number replaced.
+fn with_each_number_as(saved: Str, number: Int) -> List<Text> {
+  in_number = ascii_set("-0123456789")
+  var copies = List<Text>()
+  for at in 1..saved.size {
+    if in_number.has(saved[at]) and not in_number.has(saved[at - 1]) {
+      copies.push("{saved[..at]}{number}{saved[saved.bytes.skip(at, in_number)..]}")
+    }
+  }
+
+  copies
+}
+
+// A game that has something in each of its parts, including offers and a packed kiln.
+fn busy_game() -> Text {
+  var studio = json.decode<Studio>(saved_in_week_4)
+  spot = studio.kiln.load[50].spot
+  studio.take_out(50)
+  studio.end_week(1)
+  studio.place(50, spot)
+  studio.accept(studio.week.offers[0].terms.owner)
+  json.encode(studio)
+}
+
+test "a huge number is refused wherever it is" {
+  for saved in with_each_number_as(busy_game(), each(Int.max_value(), Int.min_value())) {
+    expect read_save(saved) is none
+  }
+}
+
+test "whichever number has been changed, a game that's read can be played on" {
+  moves: List<Move> = [:buy_clay, :buy_glaze(:honey), :throw(Pot { form: :mug, glaze: :honey })]
+  for saved in with_each_number_as(busy_game(), each(-999_999_999, -1, 0, 999_999_999)) {
+    var studio = read_save(saved) else continue
+    _ = studio.last_report?.totals().profit()
+    _ = studio.books.map(totals => totals.profit())
+    for move in moves + studio.week.offers.map(offer => Move.accept(offer.terms.owner)) {
+      _ = make_move(edit studio, move)
+    }
+
+    for seed in 0..2 { studio.end_week(seed) }
+    expect studio.ledger.loans.all((_, loan) => loan.outcome != :held)
+  }
+}
