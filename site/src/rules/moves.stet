@@ -19,8 +19,10 @@ pub type Move =
 
 // Returns false if the rules refuse the move.
 pub fn make_move(edit studio: Studio, move: Move) -> Bool {
-  // Only the end of a week settles a piece, and nothing ever changes what was agreed for it.
-  claim every id, loan in old studio.ledger.loans { studio.ledger.loans.get(id) == loan }
+  // No move loses or changes a pot, settles a piece, or changes what was agreed for it.
+  claim studio.keeps_pieces_of(old studio)
+  claim studio.week.number == old studio.week.number
+  claim result or identical(studio, old studio)
 
   apply(edit studio, move) catch _ { return false }
   true

@@ -96,6 +96,13 @@ pub fn Studio.stock_of(self, form: Form) -> Int {
 // The most good pots that any firing has given.
 pub fn Studio.best_firing(self) -> Int { @books.map(totals => totals.good_pots).max() else 0 }
 
+// Whether every pot is still here with its form, glaze and owner, and every loan is as it was.
+pub spec fn Studio.keeps_pieces_of(self, before: Studio) -> Bool {
+  (every id, pot in before.pots {
+    @pots.get(id) == pot and @ledger.loans.has(id) == before.ledger.loans.has(id)
+  }) and (every id, loan in before.ledger.loans { @ledger.loans.get(id) == loan })
+}
+
 fn Studio.pay(edit self, price: Int) {
   claim succeeds == (old @cash() >= price)
   claim if fails { identical(self, old self) } else { @cash() == old @cash() - price }
@@ -125,6 +132,19 @@ pub fn Studio.upgrades(self) -> List<Upgrade> {
 }
 
 pub fn Studio.upgrade(edit self, upgrade: Upgrade) {
+  claim if fails { identical(self, old self) } else { @cash() == old @cash() - upgrade.price() }
+  claim if succeeds {
+    match upgrade {
+      :shelving(shelving) => @kiln.shelving == shelving and @kiln.chamber == old @kiln.chamber
+      :burner(burner) => @burner == burner
+      :crew(crew) => @crew == crew
+      :chamber(chamber) => @kiln.chamber == chamber and @kiln.shelving == old @kiln.shelving
+    }
+  }
+
+  // No upgrade moves a pot, or sends one back to the bench.
+  claim every id: Int { @kiln.load.get(id) == (old @kiln).load.get(id) }
+
   if not @upgrades().has(upgrade) { fail Refusal.gone }
   @pay(upgrade.price())
   match upgrade {
@@ -164,14 +184,33 @@ fn Studio.add_own(edit self, pot: Pot) {
 // Takes in all of a neighbor's pieces, on the terms that they offered.
 pub fn Studio.accept(edit self, owner: Neighbor) {
   spec offered = (old @week).offers.first_where(offer => offer.terms.owner == owner)
-  claim every id, loan in old @ledger.loans { @ledger.loans.get(id) == loan }
-  claim every id, loan in @ledger.loans {
-    (old @ledger).loans.has(id) or offered?.terms == loan.terms
+  spec before = old self
+  claim succeeds == (offered is not none)
+  claim if fails { identical(self, before) }
+  claim @keeps_pieces_of(before)
+
+  // As many pots arrive as were offered. Each has the offer's form and glaze, and a loan of its
+  // own.
+  claim @pots.size == before.pots.size + (offered?.count else 0)
+  claim every id, pot in @pots {
+    before.pots.has(id) or (offered?.pot == pot and @ledger.loans.has(id))
   }
+
+  claim every id, loan in @ledger.loans {
+    before.ledger.loans.has(id) or (offered?.terms == loan.terms and loan.outcome == :held)
+  }
+
+  // The offer can't be taken again, and the others still can.
+  claim @week.offers == before.week.offers.filter(offer => offer.terms.owner != owner)
 
   offer = copy @week.offers.first_where(offer => offer.terms.owner == owner) else fail Refusal.gone
   @week.offers.retain(other => other.terms.owner != owner)
-  for _ in 0..offer.count {
+  for taken in 0..offer.count {
+    invariant @pots.size == before.pots.size + taken
+    invariant @next_id >= before.next_id
+    invariant every id, pot in before.pots { @pots.get(id) == pot }
+    invariant every id, _ in @ledger.loans { before.ledger.loans.has(id) or id >= before.next_id }
+
     @ledger.sign(@next_id, offer.terms)
     @pots[@next_id] = offer.pot
     @next_id += 1
@@ -217,6 +256,9 @@ pub fn Studio.end_week(edit self, seed: Int) {
   claim every id, _ in before.pots {
     before.ledger.loans.has(id) or @pots.has(id) != before.kiln.load.has(id)
   }
+
+  // No pot appears, and those that are left keep their form and glaze.
+  claim every id, pot in @pots { before.pots.get(id) == pot }
 
   drift = @week.draft.drift(@burner)
   report = @report_at(drift)

@@ -33,6 +33,8 @@ test "an offer brings all its pieces, once, and pays nothing yet" {
   expect studio.accept(:ines) fails Refusal.gone
   expect studio.ledger.loans.keys() == [7, 8, 9] and studio.pots.size == 9
   expect studio.cash() == 120
+  expect [7, 8, 9].all(id => studio.pots[id] == Pot { form: :bowl, glaze: :celadon })
+  expect studio.week.offers.map(offer => offer.terms.owner) == [:tomo, :wren]
 }
 
 test "one mug burns as much wood as six" {
