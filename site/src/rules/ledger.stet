@@ -69,6 +69,11 @@ pub fn Ledger.balance(self) -> Int { @loans.values().sum(loan => loan.payment())
 
 pub fn Ledger.terms(self, id: Int) -> Terms? { @loans.get(id)?.terms }
 
+// Whether this is a neighbor's piece that has to be settled when `week` ends.
+pub spec fn Ledger.falls_due(self, id: Int, week: Int, is_fired: Bool) -> Bool {
+  @loans.get(id) is some(loan) and loan.outcome == :held and (is_fired or loan.terms.due <= week)
+}
+
 pub fn Ledger.sign(edit self, id: Int, terms: Terms) {
   proved require not @loans.has(id)
   claim @loans.get(id) == Loan { terms, outcome: :held }

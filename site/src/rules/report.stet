@@ -2,7 +2,7 @@
 import json { Json }
 import ./firing { Fired }
 import ./kiln { Kiln }
-import ./ledger { Ledger, Neighbor }
+import ./ledger { Ledger, Neighbor, Terms }
 import ./pots { Form, Pot }
 import ./week { Market }
 
@@ -35,14 +35,49 @@ pub data Totals {
 
 pub Totals is Json
 
+pub spec fn times_listed(lines: [Line], id: Int) -> Int { lines.count(line => line.id == id) }
+
+// Whether this is right for one of the studio's own pots, however many buyers there were.
+pub spec fn Line.is_at_market_price(self, market: Market) -> Bool {
+  fired = @fired else return false
+  price = market.price(@pot, fired.grade())
+  if fired.grade() == :waster { return @fate == :scrapped and @amount == 0 }
+  (@fate == :sold and @amount == price) or (@fate == :half_price and @amount == (price + 1) / 2)
+}
+
+// Whether this is right for a neighbor's piece that has been settled.
+pub spec fn Line.is_as_agreed(self, terms: Terms) -> Bool {
+  if @fired?.grade() is some(:fine | :prize) {
+    @fate == :returned(terms.owner) and @amount == terms.fee
+  } else {
+    @fate == :compensated(terms.owner) and @amount == -terms.compensation
+  }
+}
+
 // The studio's own pots go to market. The buyers take the dearest of each form, and the rest go
 // for half their price, rounded up.
 pub fn market_lines(results: Map<Int, Fired>, ledger: Ledger, market: Market) -> List<Line> {
+  claim every id: Int {
+    times_listed(result, id) == Int(results.has(id) and not ledger.loans.has(id))
+  }
+
+  claim every line in result {
+    line.fired == results.get(line.id)
+      and line.fired?.pot == line.pot
+      and not ledger.loans.has(line.id)
+  }
+
+  claim every line in result { line.is_at_market_price(market) }
+
   var own = results.filter((id, _) => not ledger.loans.has(id)).into_list()
   own.sort_by(((id, fired)) => (-market.price(fired.pot, fired.grade()), id))
 
   var lines = List<Line>(), offered = Map<Form, Int>()
-  for (id, fired) in own {
+  for at, (id, fired) in own {
+    invariant every other: Int {
+      times_listed(lines, other) == own[..at].count(it => it.0 == other)
+    }
+
     pot = fired.pot
     price = market.price(pot, fired.grade())
     offered.increment(pot.form)
@@ -74,17 +109,33 @@ pub fn neighbor_lines(
   ledger: Ledger,
   week: Int,
 ) -> List<Line> {
-  pots.filter_map((id, pot) => {
+  claim every id: Int {
+    times_listed(result, id) == Int(pots.has(id) and ledger.falls_due(id, week, results.has(id)))
+  }
+
+  claim every line in result {
+    line.fired == results.get(line.id)
+      and pots.get(line.id) == line.pot
+      and ledger.terms(line.id) is some(terms)
+      and line.is_as_agreed(terms)
+  }
+
+  var lines = List<Line>()
+  for id, held in ledger.loans {
+    if held.outcome != :held { continue }
+    pot = pots.get(id) else continue
     fired = results.get(id)
-    loan = (try ledger.loans.get(id)).after(week, fired?.grade())
+    loan = held.after(week, fired?.grade())
     fate: Fate = match loan.outcome {
-      :held => return none
+      :held => continue
       :returned => :returned(loan.terms.owner)
       :compensated => :compensated(loan.terms.owner)
     }
 
-    some(Line { id, pot, fired, fate, amount: loan.payment() })
-  })
+    lines.push(Line { id, pot, fired, fate, amount: loan.payment() })
+  }
+
+  lines
 }
 
 pub fn Report.was_fired(self) -> Bool { not @kiln.load.is_empty() }

@@ -2,10 +2,11 @@
 import json { Json }
 import ./equipment { Burner, Chamber, Crew, Shelving, Upgrade }
 import ./firing { Fired, fire, heat_at }
+import ./heat { forecast }
 import ./kiln { Kiln, Placed, Spot }
 import ./ledger { Ledger, Neighbor }
 import ./pots { Form, Glaze, Grade, Pot }
-import ./report { Report, Totals, market_lines, neighbor_lines }
+import ./report { Report, Totals, market_lines, neighbor_lines, times_listed }
 import ./week { Week }
 
 pub const bag_weight = 10
@@ -232,6 +233,35 @@ fn Studio.results(self, drift: Int) -> Map<Int, Fired> {
 
 // The week's accounts, if it ended now with a firing that ran `drift` degrees hot.
 pub fn Studio.report_at(self, drift: Int) -> Report {
+  claim result.week == @week.number and result.drift == drift and identical(result.kiln, @kiln)
+
+  // There's one line for each pot in the kiln and each piece that has missed its week, and no
+  // other.
+  claim every id: Int {
+    times_listed(result.lines, id)
+      == Int(@kiln.load.has(id) or @ledger.falls_due(id, @week.number, false))
+  }
+
+  // A line shows the real pot, with the heat where it stood.
+  claim every line in result.lines {
+    @pots.get(line.id) == line.pot and line.fired?.spot == @kiln.load.get(line.id)?.spot
+  }
+
+  claim every line in result.lines {
+    if line.fired is some(fired) {
+      fired.pot == line.pot
+        and fired.heat == forecast(@kiln, @burner, @week.draft, fired.spot) + drift
+    }
+  }
+
+  // A neighbor's piece is never sold.
+  claim every line in result.lines {
+    match @ledger.terms(line.id) {
+      some(terms) => line.is_as_agreed(terms)
+      none => line.is_at_market_price(@week.market)
+    }
+  }
+
   results = @results(drift)
   lines = market_lines(results, @ledger, @week.market)
     + neighbor_lines(@pots, results, @ledger, @week.number)
@@ -251,6 +281,12 @@ pub fn Studio.end_week(edit self, seed: Int) {
   }
 
   claim every id, _ in @ledger.loans { before.ledger.loans.has(id) }
+
+  // A piece is in the report of the week that settles it, once, and in no other week's.
+  claim every id, loan in before.ledger.loans {
+    @last_report is some(report)
+      and times_listed(report.lines, id) == Int(@ledger.loans.get(id)?.outcome != loan.outcome)
+  }
 
   // The studio's own pots are gone if they were fired, and otherwise they're still on the bench.
   claim every id, _ in before.pots {
