@@ -34,8 +34,21 @@ pub fn Terms.is_due_soon(self, week: Int) -> Bool {
   @due == week or (@due > week and @due - 1 == week)
 }
 
+// The agreement: the fee comes in if the piece is returned, the compensation goes out if it's lost,
+// and nothing is paid before then.
+pub spec fn Loan.as_agreed(self) -> Int {
+  (if @outcome == :returned { @terms.fee } else { 0 })
+    - (if @outcome == :compensated { @terms.compensation } else { 0 })
+}
+
+pub spec fn Ledger.as_agreed(self) -> Int {
+  @loans.entry_list().sum(entry => entry.value.as_agreed())
+}
+
 // What the studio has gained from this loan, which is negative for compensation.
 pub fn Loan.payment(self) -> Int {
+  claim result == @as_agreed()
+
   match @outcome {
     :held => 0
     :returned => @terms.fee
@@ -65,7 +78,11 @@ pub fn Loan.after(self, week: Int, grade: Grade?) -> Loan {
 }
 
 // All the fees so far, less all the compensation.
-pub fn Ledger.balance(self) -> Int { @loans.values().sum(loan => loan.payment()) }
+pub fn Ledger.balance(self) -> Int {
+  claim result == @as_agreed()
+
+  @loans.values().sum(loan => loan.payment())
+}
 
 pub fn Ledger.terms(self, id: Int) -> Terms? { @loans.get(id)?.terms }
 
@@ -78,14 +95,21 @@ pub fn Ledger.sign(edit self, id: Int, terms: Terms) {
   proved require not @loans.has(id)
   claim @loans.get(id) == Loan { terms, outcome: :held }
   claim every other: Int { other == id or @loans.get(other) == (old @loans).get(other) }
+  claim @as_agreed() == (old self).as_agreed()
 
   @loans[id] = Loan { terms, outcome: :held }
+}
+
+// What the balance will be once `week` has been settled.
+pub spec fn Ledger.balance_after(self, week: Int, grades: Map<Int, Grade>) -> Int {
+  @loans.entry_list().sum(entry => entry.value.after(week, grades.get(entry.key)).as_agreed())
 }
 
 // `grades` has every pot that was fired in this week.
 pub fn Ledger.settle(edit self, week: Int, grades: Map<Int, Grade>) {
   claim every id: Int { @loans.has(id) == (old @loans).has(id) }
   claim every id, loan in old @loans { @loans.get(id) == loan.after(week, grades.get(id)) }
+  claim @as_agreed() == (old self).balance_after(week, grades)
 
   for id, edit loan in @loans { loan = loan.after(week, grades.get(id)) }
 }

@@ -4,7 +4,7 @@ import ./equipment { Upgrade }
 import ./kiln { Spot }
 import ./ledger { Neighbor }
 import ./pots { Glaze, Pot }
-import ./studio { Studio }
+import ./studio { Studio, bag_price }
 
 pub type Move =
   | buy_clay
@@ -17,12 +17,25 @@ pub type Move =
   | unpack
   | pack_the_rest
 
+spec fn cost(move: Move) -> Int {
+  match move {
+    :buy_clay => bag_price
+    :buy_glaze(glaze) => glaze.jar_price
+    :upgrade(upgrade) => upgrade.price()
+    else => 0
+  }
+}
+
 // Returns false if the rules refuse the move.
 pub fn make_move(edit studio: Studio, move: Move) -> Bool {
   // No move loses or changes a pot, settles a piece, or changes what was agreed for it.
   claim studio.keeps_pieces_of(old studio)
   claim studio.week.number == old studio.week.number
   claim result or identical(studio, old studio)
+
+  // A move costs just its price, and nothing is bought on credit.
+  claim if result { studio.cash() == old studio.cash() - cost(move) }
+  claim studio.cash() >= min(0, old studio.cash())
 
   apply(edit studio, move) catch _ { return false }
   true

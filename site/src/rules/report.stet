@@ -2,7 +2,7 @@
 import json { Json }
 import ./firing { Fired }
 import ./kiln { Kiln }
-import ./ledger { Ledger, Neighbor, Terms }
+import ./ledger { Ledger, Loan, Neighbor, Terms }
 import ./pots { Form, Pot }
 import ./week { Market }
 
@@ -68,6 +68,7 @@ pub fn market_lines(results: Map<Int, Fired>, ledger: Ledger, market: Market) ->
   }
 
   claim every line in result { line.is_at_market_price(market) }
+  claim neighbors_total(result) == 0
 
   var own = results.filter((id, _) => not ledger.loans.has(id)).into_list()
   own.sort_by(((id, fired)) => (-market.price(fired.pot, fired.grade()), id))
@@ -102,6 +103,26 @@ pub fn market_lines(results: Map<Int, Fired>, ledger: Ledger, market: Market) ->
   lines
 }
 
+// What a piece brings in when `week` ends, worked out from its terms, its glaze and its heat.
+pub spec fn owed(loan: Loan, fired: Fired?, week: Int) -> Int {
+  if loan.outcome != :held { return 0 }
+  piece = fired else return if loan.terms.due <= week { -loan.terms.compensation } else { 0 }
+  glaze = piece.pot.glaze
+  if (piece.heat - glaze.ideal).abs() <= 2 * glaze.leeway {
+    loan.terms.fee
+  } else {
+    -loan.terms.compensation
+  }
+}
+
+pub spec fn settlement(ledger: Ledger, results: Map<Int, Fired>, week: Int) -> Int {
+  ledger.loans.entry_list().sum(entry => owed(entry.value, results.get(entry.key), week))
+}
+
+pub spec fn neighbors_total(lines: [Line]) -> Int {
+  lines.sum(line => if line.fate is :returned(_) | :compensated(_) { line.amount } else { 0 })
+}
+
 // The neighbors' pieces that are settled when `week` ends.
 pub fn neighbor_lines(
   pots: Map<Int, Pot>,
@@ -109,8 +130,9 @@ pub fn neighbor_lines(
   ledger: Ledger,
   week: Int,
 ) -> List<Line> {
+  proved require every id, loan in ledger.loans { loan.outcome != :held or pots.has(id) }
   claim every id: Int {
-    times_listed(result, id) == Int(pots.has(id) and ledger.falls_due(id, week, results.has(id)))
+    times_listed(result, id) == Int(ledger.falls_due(id, week, results.has(id)))
   }
 
   claim every line in result {
@@ -120,11 +142,16 @@ pub fn neighbor_lines(
       and line.is_as_agreed(terms)
   }
 
+  claim neighbors_total(result) == settlement(ledger, results, week)
+
   var lines = List<Line>()
   for id, held in ledger.loans {
+    invariant neighbors_total(lines)
+        + _rest.entry_list().sum(entry => owed(entry.value, results.get(entry.key), week))
+      == settlement(ledger, results, week)
+
     if held.outcome != :held { continue }
-    pot = pots.get(id) else continue
-    fired = results.get(id)
+    (pot, fired) = (pots[id], results.get(id))
     loan = held.after(week, fired?.grade())
     fate: Fate = match loan.outcome {
       :held => continue
@@ -142,7 +169,17 @@ pub fn Report.was_fired(self) -> Bool { not @kiln.load.is_empty() }
 
 pub fn Report.totals(self) -> Totals {
   // The wood is the same for one pot as for a hundred.
-  claim if @was_fired() { result.wood == -@kiln.chamber.wood }
+  claim if @kiln.load.is_empty() {
+    result.wood == 0 and result.wages == idle_wages
+  } else {
+    result.wood == -@kiln.chamber.wood and result.wages == 0
+  }
+
+  // Each line's money is counted once.
+  claim result.rent + result.compensation == neighbors_total(@lines)
+  claim if every line in @lines { line.fate != :scrapped or line.amount == 0 } {
+    result.sales + result.rent + result.compensation == @lines.sum(line => line.amount)
+  }
 
   Totals {
     week: @week,

@@ -6,7 +6,10 @@ import ./heat { forecast }
 import ./kiln { Kiln, Placed, Spot }
 import ./ledger { Ledger, Neighbor }
 import ./pots { Form, Glaze, Grade, Pot }
-import ./report { Report, Totals, market_lines, neighbor_lines, times_listed }
+import ./report {
+  Report, Totals, market_lines, idle_wages, neighbor_lines, neighbors_total, owed, settlement,
+  times_listed,
+}
 import ./week { Week }
 
 pub const bag_weight = 10
@@ -188,7 +191,7 @@ pub fn Studio.accept(edit self, owner: Neighbor) {
   spec before = old self
   claim succeeds == (offered is not none)
   claim if fails { identical(self, before) }
-  claim @keeps_pieces_of(before)
+  claim @keeps_pieces_of(before) and @cash() == before.cash()
 
   // As many pots arrive as were offered. Each has the offer's form and glaze, and a loan of its
   // own.
@@ -208,6 +211,7 @@ pub fn Studio.accept(edit self, owner: Neighbor) {
   @week.offers.retain(other => other.terms.owner != owner)
   for taken in 0..offer.count {
     invariant @pots.size == before.pots.size + taken
+    invariant @ledger.as_agreed() == before.ledger.as_agreed()
     invariant @next_id >= before.next_id
     invariant every id, pot in before.pots { @pots.get(id) == pot }
     invariant every id, _ in @ledger.loans { before.ledger.loans.has(id) or id >= before.next_id }
@@ -262,6 +266,8 @@ pub fn Studio.report_at(self, drift: Int) -> Report {
     }
   }
 
+  claim neighbors_total(result.lines) == settlement(@ledger, @results(drift), @week.number)
+
   results = @results(drift)
   lines = market_lines(results, @ledger, @week.market)
     + neighbor_lines(@pots, results, @ledger, @week.number)
@@ -274,6 +280,18 @@ pub fn Studio.end_week(edit self, seed: Int) {
   claim @kiln.load.is_empty() and @week.number == before.week.number + 1
 
   claim @last_report == before.report_at(before.week.draft.drift(before.burner))
+
+  // The cash changes by just the report's lines, and by the wood or else the wages.
+  claim if @last_report is some(report) {
+    @cash() - before.cash()
+      == report.lines.sum(line => line.amount)
+        + if before.kiln.load.is_empty() { idle_wages } else { -before.kiln.chamber.wood }
+  }
+
+  // That's the profit that goes in the books.
+  claim @books.last() is some(totals)
+    and @books == before.books + [totals]
+    and totals.profit() == @cash() - before.cash()
 
   // Each loan is settled by the grade that its glaze took from the heat where it stood.
   claim every id, loan in before.ledger.loans {
@@ -301,7 +319,12 @@ pub fn Studio.end_week(edit self, seed: Int) {
   totals = report.totals()
   next_week = @week.next(@kiln.chamber, seed)
 
-  @ledger.settle(@week.number, grades_of(@results(drift)))
+  results = @results(drift)
+  grades = grades_of(results)
+  proof ledger_pays_what_is_owed(@ledger, results, grades, @week.number)
+  @ledger.settle(@week.number, grades)
+  prove @ledger.as_agreed() == before.ledger.as_agreed() + totals.rent + totals.compensation
+  prove every line in report.lines { line.fate != :scrapped or line.amount == 0 }
   @pots = pots_left(@pots, @kiln, @ledger)
   @kiln.unload()
   @own_money += totals.sales + totals.wood + totals.wages
@@ -315,6 +338,27 @@ spec fn true_grade(studio: Studio, id: Int) -> Grade? {
   (pot, placed) = (try studio.pots.get(id), try studio.kiln.load.get(id))
   (burner, draft) = (studio.burner, studio.week.draft)
   pot.glaze.grade_at(heat_at(studio.kiln, burner, draft, placed.spot, draft.drift(burner)))
+}
+
+// The ledger and the report each settle the pieces for themselves, and they reach the same sum.
+proof fn ledger_pays_what_is_owed(
+  ledger: Ledger,
+  results: Map<Int, Fired>,
+  grades: Map<Int, Grade>,
+  week: Int,
+) {
+  require every id: Int { grades.has(id) == results.has(id) }
+  require every id, fired in results {
+    (grades.get(id) is some(:fine | :prize))
+      == ((fired.heat - fired.pot.glaze.ideal).abs() <= 2 * fired.pot.glaze.leeway)
+  }
+
+  claim ledger.balance_after(week, grades) == ledger.as_agreed() + settlement(ledger, results, week)
+
+  prove every entry in ledger.loans.entry_list() {
+    entry.value.after(week, grades.get(entry.key)).as_agreed()
+      == entry.value.as_agreed() + owed(entry.value, results.get(entry.key), week)
+  }
 }
 
 fn grades_of(results: Map<Int, Fired>) -> Map<Int, Grade> {
