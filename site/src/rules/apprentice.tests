@@ -1,3 +1,6 @@
+import ./equipment { Burner, Chamber, Shelving }
+import ./studio { Equipment, studio_with }
+
 test "the apprentice finds good heat for the first six mugs" {
   var studio = Studio()
   pack_the_rest(edit studio)
@@ -12,6 +15,55 @@ test "in any week, nothing that the apprentice packs is spoiled" (seed: Int) {
   pack_the_rest(edit studio)
   studio.end_week(seed)
   expect studio.books[1].good_pots == studio.books[1].pots > 0
+}
+
+// A studio in its second week, which has taken every offer and thrown what it can of `pots`.
+fn busy_studio(equipment: Equipment, pots: [Pot], seed: Int) -> Studio {
+  var studio = studio_with(equipment, 9000)
+  studio.end_week(seed)
+  for offer in copy studio.week.offers { studio.accept(offer.terms.owner) }
+  for pot in pots {
+    if studio.hours_left() < pot.form.hours { break }
+    studio.buy_clay()
+    studio.buy_glaze(pot.glaze)
+    studio.throw(pot)
+  }
+
+  studio
+}
+
+test "nor with any kiln, shelves and burner, however far the fire drifts" {
+  (chamber, shelving, burner) = (each(Chamber.all), each(Shelving.all), each(Burner.all))
+  var studio =
+    busy_studio(Equipment { chamber, shelving, burner, crew: :apprentice }, [], each(1, 2))
+  pack_the_rest(edit studio)
+  for drift in -burner.drift..=burner.drift {
+    expect studio.report_at(drift).totals().good_pots == studio.kiln.load.size >= 6
+  }
+}
+
+test "in a kiln that the player has begun, the apprentice spoils nothing and changes no pot's heat" (
+  equipment: Equipment,
+  pots: List<Pot>,
+  shelves: List<u8>,
+  seed: Int,
+) {
+  var studio = busy_studio(equipment, pots, seed)
+  for index, id in studio.pots.keys().reversed() {
+    shelf = Int(shelves.get(index) else break) % equipment.shelving.count
+    studio.place(id, Spot { shelf, x: 150, y: 150 }) catch _ { continue }
+  }
+
+  drift = each(-1, 1) * equipment.burner.drift
+  begun = Map.of(
+    studio.report_at(drift).lines.filter(line => line.fired is not none),
+    line => (line.id, line.fired),
+  )
+  pack_the_rest(edit studio)
+  for line in studio.report_at(drift).lines {
+    fired = line.fired else continue
+    expect if begun.has(line.id) { begun[line.id] == fired } else { fired.grade().is_good() }
+  }
 }
 
 test "the apprentice neither moves the player's pots nor lifts them" {

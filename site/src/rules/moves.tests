@@ -2,36 +2,57 @@
 import json
 import ./ledger { Terms }
 import ./pots { Form }
+import ./saves { read_save }
+import ./studio { Equipment, studio_with }
 
 type Small = Int where 0 <= it <= 20
 
 type Step =
   | rent(Neighbor)
   | throw(Form)
+  | buy_and_throw(Pot)
+  | upgrade(pick: Small)
   | stand(pick: Small, shelf: Small, x: Small, y: Small)
+  | take_out(pick: Small)
+  | ask_apprentice
   | unpack
   | end_week
 
-fn as_move(studio: Studio, step: Step) -> Move? {
+fn as_moves(studio: Studio, step: Step) -> List<Move> {
+  kiln = studio.kiln
   match step {
-    :rent(owner) => :accept(owner)
-    :throw(form) => :throw(Pot { form, glaze: :cobalt })
+    :rent(owner) => [:accept(owner)]
+    :throw(form) => [:throw(Pot { form, glaze: :cobalt })]
+    :buy_and_throw(pot) => moves_to_make(studio, pot)
+    :upgrade(pick) => [:upgrade(studio.upgrades().get(pick % 4) else return [])]
     :stand(pick, shelf, x, y) => {
-      id = try studio.pots.keys().reversed().get(pick % 8)
-      :place(id, Spot { shelf: shelf % 3, x: 105 + 12 * x, y: 105 + 5 * y })
+      id = studio.pots.keys().reversed().get(pick % 8) else return []
+      spot = Spot {
+        shelf: shelf % kiln.shelving.count,
+        x: 105 + (kiln.chamber.width - 200) * x / 20,
+        y: 105 + (kiln.chamber.depth - 200) * y / 20,
+      }
+
+      [:place(id, spot)]
     }
-    :unpack => :unpack
-    :end_week => none
+    :take_out(pick) => [:take_out(kiln.load.keys().get(pick) else return [])]
+    :ask_apprentice => [:pack_the_rest]
+    :unpack => [:unpack]
+    :end_week => []
   }
 }
 
 // Ends a week as the neighbors see it. They tick off each piece that the report names, and check
 // its price against what they were promised.
 fn end_and_audit(edit studio: Studio, edit owed: Map<Int, Terms>, seed: Int) {
-  cash_before = studio.cash()
+  (cash_before, kiln) = (studio.cash(), copy studio.kiln)
   studio.end_week(seed)
   report = studio.last_report else panic("A week that ends has a report.")
   expect studio.cash() == cash_before + report.totals().profit()
+  expect report.totals().wood
+    == if kiln.load.is_empty() { 0 } else { [-150, -260, -420][Int(kiln.chamber)] }
+  expect report.lines.filter(line => line.fired is not none).map(line => line.id).sorted()
+    == kiln.load.keys().sorted()
   for line in report.lines {
     terms = owed.swap_remove(line.id)
     match line.fate {
@@ -44,14 +65,11 @@ fn end_and_audit(edit studio: Studio, edit owed: Map<Int, Terms>, seed: Int) {
   expect owed.all((_, terms) => terms.due > report.week)
 }
 
-test "however carelessly it's played, each piece is reported and paid for once" (
-  steps: List<Step>,
-  seed: u32,
-) {
-  var studio = Studio(), owed = Map<Int, Terms>()
+fn play_and_audit(take start: Studio, steps: List<Step>, seed: u32) {
+  var studio = start, owed = Map<Int, Terms>()
   for step in steps + [Step.end_week, Step.end_week] {
     before = copy studio
-    if as_move(studio, step) is some(move) { _ = make_move(edit studio, move) }
+    for move in as_moves(studio, step) { _ = make_move(edit studio, move) }
     if step is :end_week {
       end_and_audit(edit studio, edit owed, seed + before.week.number)
     }
@@ -62,10 +80,38 @@ test "however carelessly it's played, each piece is reported and paid for once" 
       expect brought.size == offer.count
       for id in brought { owed[id] = offer.terms }
     }
+
+    // A game that was really played is never taken for a damaged one.
+    expect read_save(json.encode(studio)) == studio
   }
 
   expect owed.is_empty()
-  expect json.try_decode<Studio>(json.encode(studio)) == studio
+}
+
+test "however carelessly it's played, each piece is reported and paid for once" (
+  steps: List<Step>,
+  seed: u32,
+) {
+  play_and_audit(Studio(), steps, seed)
+}
+
+test "that holds with any equipment, and for a player who can afford more" (
+  equipment: Equipment,
+  steps: List<Step>,
+  seed: u32,
+) {
+  play_and_audit(studio_with(equipment, 9000), steps, seed)
+}
+
+test "and when every upgrade is bought with the neighbors' pieces in the kiln" (seed: u32) {
+  var steps = List<Step>()
+  for _ in 0..8 {
+    steps += Neighbor.all.map(owner => Step.rent(owner))
+    steps += [Step.stand(0, 1, 9, 9), :ask_apprentice, :upgrade(0), :end_week]
+  }
+
+  first = Equipment { chamber: :backyard, shelving: :fireclay, burner: :hearth, crew: :alone }
+  play_and_audit(studio_with(first, 90_000), steps, seed)
 }
 
 // Buys what upgrades it can afford, and then takes in and throws whatever the apprentice can pack.
@@ -119,4 +165,5 @@ test "a steady player fills a kiln within half a year, though not in the first t
   }
 
   expect 9 < studio.week.number <= 26
+  expect read_save(json.encode(studio)) == studio
 }

@@ -1,5 +1,17 @@
 const cobalt_jug = Pot { form: :jug, glaze: :cobalt }
 
+pub data Equipment { chamber: Chamber, shelving: Shelving, burner: Burner, crew: Crew }
+
+// A new studio that has bought its way up to this equipment, and has `cash` left.
+pub fn studio_with(equipment: Equipment, cash: Int) -> Studio {
+  var studio = Studio { ..Studio(), own_money: 9000 }
+  for it in Chamber.all[1..=Int(equipment.chamber)] { studio.upgrade(:chamber(it)) }
+  for it in Shelving.all[1..=Int(equipment.shelving)] { studio.upgrade(:shelving(it)) }
+  for it in Burner.all[1..=Int(equipment.burner)] { studio.upgrade(:burner(it)) }
+  for it in Crew.all[1..=Int(equipment.crew)] { studio.upgrade(:crew(it)) }
+  Studio { ..studio, own_money: cash }
+}
+
 test "a pot takes clay, a coat of glaze and time at the wheel" {
   var studio = Studio()
   studio.throw(cobalt_jug)
