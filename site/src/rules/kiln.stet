@@ -203,6 +203,32 @@ proof fn still_fits(from: Kiln, to: Kiln, id: Int, placed: Placed) {
   prove to.has_height_for(id, placed)
 }
 
+proof fn same_stack(a: Kiln, b: Kiln, count: Int) {
+  require a.shelving == b.shelving
+    and every shelf in 0..count { a.headroom(shelf) == b.headroom(shelf) }
+  claim stacked(a.load, a.shelving, count) == stacked(b.load, b.shelving, count)
+
+  if count > 0 { same_stack(a, b, count - 1) }
+}
+
+// A pot that's put in lifts only the shelves above it, and only if it's the tallest on its own.
+pub proof fn lifts_only_shelves_above(before: Kiln, after: Kiln, id: Int, placed: Placed) {
+  require after.shelving == before.shelving
+    and not before.load.has(id)
+    and after.load.get(id) == placed
+  require every other: Int {
+    other == id or after.load.get(other) == before.load.get(other)
+  }
+
+  spec is_tallest = placed.form.height > before.headroom(placed.spot.shelf)
+  spec highest = if is_tallest { placed.spot.shelf } else { before.shelving.count - 1 }
+  claim every shelf in 0..=highest { after.elevation(shelf) == before.elevation(shelf) } by {
+    same_stack(before, after, shelf)
+  }
+
+  prove every shelf in 0..highest { before.headroom(shelf) == after.headroom(shelf) }
+}
+
 // The shelves stand in order, between the floor and the roof.
 pub proof fn shelves_are_in_order(kiln: Kiln, low: Int, high: Int) {
   require 0 <= low <= high < kiln.shelving.count
