@@ -176,6 +176,7 @@ pub fn Report.totals(self) -> Totals {
   }
 
   // Each line's money is counted once.
+  claim result.rent == @lines.sum(line => if line.fate is :returned(_) { line.amount } else { 0 })
   claim result.rent + result.compensation == neighbors_total(@lines)
   claim if every line in @lines { line.fate != :scrapped or line.amount == 0 } {
     result.sales + result.rent + result.compensation == @lines.sum(line => line.amount)

@@ -116,11 +116,17 @@ fn Studio.pay(edit self, price: Int) {
 }
 
 pub fn Studio.buy_clay(edit self) {
+  claim succeeds == (old @cash() >= bag_price)
+  claim if succeeds { @clay == old @clay + bag_weight }
+
   @pay(bag_price)
   @clay += bag_weight
 }
 
 pub fn Studio.buy_glaze(edit self, glaze: Glaze) {
+  claim succeeds == (old @cash() >= glaze.jar_price)
+  claim if succeeds { @coats_of(glaze) == old @coats_of(glaze) + coats_in_jar }
+
   @pay(glaze.jar_price)
   @coats.get_or_insert(glaze, 0) += coats_in_jar
 }
@@ -313,6 +319,11 @@ pub fn Studio.end_week(edit self, seed: Int) {
 
   // No pot appears, and those that are left keep their form and glaze.
   claim every id, pot in @pots { before.pots.get(id) == pot }
+
+  // The supplies and the equipment carry over.
+  claim @clay == before.clay and identical(@coats, before.coats)
+  claim (@kiln.chamber, @kiln.shelving, @burner, @crew)
+    == (before.kiln.chamber, before.kiln.shelving, before.burner, before.crew)
 
   drift = @week.draft.drift(@burner)
   report = @report_at(drift)

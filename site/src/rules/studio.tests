@@ -99,3 +99,12 @@ test "upgrades come in order, and each is bought once" {
   expect studio.upgrade(:chamber(:arch)) fails Refusal.gone
   expect studio.cash() == 4400 and studio.week.market.buyers(:mug) == 12
 }
+
+test "the stock leaves out the neighbors' pieces, and the best firing outlasts a worse week" {
+  var studio = Studio()
+  studio.accept(:tomo)
+  expect studio.stock_of(:mug) == 6
+  studio.place(1, Spot { shelf: 0, x: 385, y: 55 })
+  for seed in 0..2 { studio.end_week(seed) }
+  expect studio.best_firing() == 1
+}
