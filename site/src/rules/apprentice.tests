@@ -74,3 +74,11 @@ test "the apprentice neither moves the player's pots nor lifts them" {
   expect studio.kiln.load.get(1)?.spot == spot and studio.kiln.elevation(1) == 80
   expect studio.kiln.load.size == 6
 }
+
+test "the apprentice packs the neighbors' pieces first, and looks for prize heat" {
+  var studio = Studio()
+  studio.accept(:ines)
+  pack_the_rest(edit studio)
+  expect studio.kiln.load.keys()[0] == 7
+  expect studio.report_at(0).lines.first_where(line => line.id == 7)?.fired?.grade() is some(:prize)
+}

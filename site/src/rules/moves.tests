@@ -114,6 +114,22 @@ test "and when every upgrade is bought with the neighbors' pieces in the kiln" (
   play_and_audit(studio_with(first, 90_000), steps, seed)
 }
 
+test "nobody packs for a potter who works alone" {
+  var studio = Studio()
+  _ = make_move(edit studio, :pack_the_rest)
+  expect studio == Studio()
+}
+
+test "taking one pot out leaves the others where they stand" {
+  var studio = Studio()
+  spot = Spot { shelf: 0, x: 100, y: 100 }
+  for move in [Move.place(1, spot), :place(2, Spot { ..spot, shelf: 1 }), :take_out(2)] {
+    expect make_move(edit studio, move)
+  }
+
+  expect studio.kiln.load.map((id, placed) => (id, placed.spot)) == [(1, spot)]
+}
+
 // Buys what upgrades it can afford, and then takes in and throws whatever the apprentice can pack.
 pub fn play_steadily(edit studio: Studio) {
   for upgrade in studio.upgrades().reversed() {
