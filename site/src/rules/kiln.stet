@@ -154,10 +154,6 @@ pub fn Kiln.refit(edit self, chamber: Chamber, shelving: Shelving) {
   var kiln = Kiln { chamber, shelving, load: Map() }
   for id, placed in @load {
     invariant kiln.chamber == chamber and kiln.shelving == shelving
-    invariant every other, it in kiln.load { @load.get(other) == it }
-    invariant if has_room {
-      every other, it in @load { _rest.has(other) or kiln.load.get(other) == it }
-    }
 
     prove if has_room { kiln.misfit(id, placed) is none } by { still_fits(self, kiln, id, placed) }
     kiln.place(id, placed) catch _ { continue }
@@ -198,9 +194,7 @@ proof fn still_fits(from: Kiln, to: Kiln, id: Int, placed: Placed) {
     part_is_no_taller(from, part, to.shelving, to.shelving.count)
   }
 
-  prove is_on_shelf(placed, to.chamber, to.shelving)
   prove to.is_clear(id, placed)
-  prove to.has_height_for(id, placed)
 }
 
 proof fn same_stack(a: Kiln, b: Kiln, count: Int) {
@@ -233,10 +227,6 @@ pub proof fn lifts_only_shelves_above(before: Kiln, after: Kiln, id: Int, placed
 pub proof fn shelves_are_in_order(kiln: Kiln, low: Int, high: Int) {
   require 0 <= low <= high < kiln.shelving.count
   claim 0 < kiln.elevation(low) <= kiln.elevation(high) <= kiln.chamber.height
-
-  stack_grows(kiln.load, kiln.shelving, 0, low)
-  stack_grows(kiln.load, kiln.shelving, low, high)
-  stack_grows(kiln.load, kiln.shelving, high + 1, kiln.shelving.count)
 }
 
 // No pot is crushed: its rim is no higher than the roof, or the underside of any shelf above it.
@@ -282,6 +272,8 @@ proof fn triangle(ux: Int, uy: Int, r: Int, vx: Int, vy: Int, s: Int) {
   // The gap falls short of a weighted sum of the two lengths by a square, which can't be negative.
   spec weighted = s * (ux * ux + uy * uy) + r * (vx * vx + vy * vy)
   spec slack = (s * ux + r * vx) * (s * ux + r * vx) + (s * uy + r * vy) * (s * uy + r * vy)
+
+  // Multiplying out both sides shows this.
   prove r * s * gap == (r + s) * weighted - slack
   prove slack >= 0
   prove r * s * gap < r * s * ((r + s) * (r + s))

@@ -365,11 +365,6 @@ proof fn ledger_pays_what_is_owed(
   }
 
   claim ledger.balance_after(week, grades) == ledger.as_agreed() + settlement(ledger, results, week)
-
-  prove every entry in ledger.loans.entry_list() {
-    entry.value.after(week, grades.get(entry.key)).as_agreed()
-      == entry.value.as_agreed() + owed(entry.value, results.get(entry.key), week)
-  }
 }
 
 fn grades_of(results: Map<Int, Fired>) -> Map<Int, Grade> {

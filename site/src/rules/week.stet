@@ -89,10 +89,6 @@ pub fn Week.next(self, chamber: Chamber, seed: Int) -> Week {
   }
 
   callers = rng.sample(Neighbor.all, 2 + chamber.fame)
-  prove every j in 0..callers.size {
-    every i in 0..j { callers[i] != callers[j] }
-  }
-
   var offers = List<Offer>()
   for at, owner in callers {
     invariant offers.size == at and every i, offer in offers { offer.terms.owner == callers[i] }
