@@ -75,7 +75,13 @@ spec fn stacked(load: Map<Int, Placed>, shelving: Shelving, count: Int) -> Int {
   stacked(load, shelving, count - 1) + shelving.thickness + tallest(load, count - 1)
 }
 
-pub fn Kiln.headroom(self, shelf: Int) -> Int { tallest(@load, shelf) }
+pub fn Kiln.headroom(self, shelf: Int) -> Int {
+  claim every _, placed in @load { placed.spot.shelf != shelf or placed.form.height <= result }
+  claim result == 0
+    or any _, placed in @load { placed.spot.shelf == shelf and placed.form.height == result }
+
+  tallest(@load, shelf)
+}
 
 // How far the top face of a shelf is above the floor.
 pub fn Kiln.elevation(self, shelf: Int) -> Int {
