@@ -82,3 +82,9 @@ test "the apprentice packs the neighbors' pieces first, and looks for prize heat
   expect studio.kiln.load.keys()[0] == 7
   expect studio.report_at(0).lines.first_where(line => line.id == 7)?.fired?.grade() is some(:prize)
 }
+
+test "with room to spare, the apprentice passes over fine heat for prize heat" {
+  var studio = Studio()
+  pack_the_rest(edit studio)
+  expect studio.report_at(0).lines.count(line => line.fired?.grade() is some(:prize)) == 6
+}
