@@ -31,31 +31,58 @@ is saved in the browser after each move.
 ## The rules, and what's proved
 
 The rules are in site/src/rules, which has no vars or views. The proofs cover calls that return, and
-don't show that the page never panics.
+don't show that the page never panics. They take the tables of sizes, prices and heats as given.
 
 **Pots never overlap or exceed their shelf's headroom** (kiln.stet).
 - Proved, of every kiln: each footprint is on a shelf, and no point is under two pots. A shelf's
   headroom is the height of its tallest pot, and no rim is above the next shelf or the roof.
-- Only tested: that a pot which fits is let in, and the searches for a gap.
+- Proved: an upgrade that's paid for is fitted, and leaves every pot in its place on its shelf.
+- Only tested: that a pot which fits is let in, and that one slides to the nearest gap.
 
-**A pot's grade follows from its glaze and the heat where it stood** (pots.stet, firing.stet).
+**A pot's grade follows from its glaze and the heat where it stood** (pots.stet, heat.stet,
+firing.stet, apprentice.stet).
 - Proved: each pot in the kiln is fired at the forecast for its place, plus a drift that's within the
   burner's limit. The grade goes by how far that is from the glaze's ideal, and a nearer heat never
   lowers a pot's value. A pot that's forecast to be good, and not at risk, survives any such drift.
-- Only tested: the forecast itself, listing the fired pots in the report, and what the market pays.
+  No move or new week changes a pot's form or glaze.
+- Proved: a shelf loses heat in proportion to how far up its kiln it stands.
+- Proved, with any equipment: what the apprentice packs would come out fine or better at any such
+  drift, and the pots that were there keep their places and their heat. A later move, such as an
+  upgrade, can still change that heat.
+- Only tested: how the heat varies across a shelf, which is compared with a plain model for every
+  kiln, shelving and burner. Also that the apprentice packs anything, and what they choose.
 
 **Every neighbor's piece is returned or compensated at the agreed price, exactly once**
-(ledger.stet, studio.stet).
-- Proved: a piece is entered in the ledger on the terms that were offered. It's in the studio for
-  just as long as it's unsettled, which is never past its week. It's returned if it came out fine or
-  better, and is otherwise compensated. No move or later week changes its terms or its settlement.
-- Only tested: that all of an offer's pieces are entered, that each is in just one week's report, and
-  that the cash changes by the agreed price. Cash is worked out from the ledger, which has one
-  outcome for each piece.
+(ledger.stet, report.stet, studio.stet).
+- Proved: any of the week's offers can be taken, and is then gone. It brings just the pieces that
+  were offered, each with a loan on the terms that were offered.
+- Proved: a piece is in the studio for just as long as it's unsettled, which is never past its week.
+  It's returned if it came out fine or better, is otherwise compensated, and is never sold. No move
+  or later week changes its terms or its settlement.
+- Proved: a week's report has one line for each pot that was fired or piece that was settled, and no
+  others. A piece's line has its owner, and the agreed fee or compensation. One of your own pots gets
+  the market's price or half of it, and a waster gets nothing.
+- Proved: a week's end changes the cash by just those lines, and the wood or the wages. That's the
+  profit in the books. A move costs just its price, never adds to a debt, and changes nothing if it's
+  refused.
+- Only tested: the market's prices, which pots go at half price, the count of good pots, and that
+  each move calls the right rule.
+
+**Undo and Redo never bring back a week that's been settled** (site/src/game.stet). This is only
+tested: in one tab, in two, in one that missed another's save, and with the storage full.
+
+**A damaged save is refused** (saves.stet). The page says so, and starts a new game.
+- Checked each time that a save is read, and proved of every move and week: the pots fit the kiln,
+  and the unsettled pieces are in the studio. Clay and glaze aren't negative, and the hours are
+  within the crew's. Fees and compensation are above $0. An offer has 1 to 12 pieces, is due this week
+  or next, and is its owner's only one. The books have each past week once.
+- Checked when it's read, and not proved: no number has more than nine digits. That real games stay
+  within this, and that a game within it can be played on without overflow, are only tested.
+- Not checked: that the money was really earned, or that past weeks' figures add up.
 
 All that the page shows and does is only tested: its figures and drawings, dragging, touch, keys,
-Undo, reloads, two tabs at once, and refusing a saved game whose pots overlap. So is that the game
-can be won, which a simple player in moves.tests does.
+reloads, and two tabs at once. So is that the game can be won, which a simple player in moves.tests
+does.
 
 ## Stet's parts
 
