@@ -56,6 +56,17 @@ test "a tab that wakes doesn't end a week that its player hasn't seen" {
   expect tab.texts(css("#week, #cash")) == ["2", "$160"]
 }
 
+// In week 2 she offers four bowls at $16, and not the three at $18 that this tab still shows.
+test "nor does it take an offer that its player hasn't seen" {
+  tab = open_tab("/")
+  go_to(tab, "Neighbors")
+  end_week_elsewhere(tab)
+  tab.click("Rent to Inés for $54")
+  expect tab.texts(css(".promise h3")) == []
+  tab.click("Rent to Inés for $64")
+  expect tab.texts(css(".promise h3")) == ["Inés: 4 celadon bowls"]
+}
+
 fn open_with_a_move_to_redo() -> BrowserTab {
   tab = open_tab("/")
   for button in ["Buy 10 kg, $10", "Undo"] { tab.click(button) }
