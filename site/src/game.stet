@@ -1,7 +1,7 @@
 // The game in progress, which is saved after every move and shared by every tab.
 import storage
 import extra/undo { History }
-import ./rules/moves { Move, make_move }
+import ./rules/moves { Move, make_move_as_seen }
 import ./rules/saves { read_save }
 import ./rules/studio { Studio }
 
@@ -16,9 +16,10 @@ pub live is_save_unreadable = @save.is_unreadable
 
 // Returns false if the rules refuse the move.
 pub fn play(move: Move) -> ignorable Bool {
+  seen = copy @studio
   @save.read_again()
   before = copy @studio
-  is_made = @save.change(it => make_move(edit it, move))
+  is_made = @save.change(it => make_move_as_seen(edit it, seen, move))
   if @studio != before { @history.record(before) }
   is_made
 }

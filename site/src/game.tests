@@ -1,6 +1,6 @@
 import json
 import test_tabs { BrowserTab, css, open_tab }
-import ./player { go_to, open_with_cash, pack, shelves, show_shelf }
+import ./player { advice, go_to, open_with_cash, pack, pile, shelves, show_shelf }
 
 with test_tabs
 
@@ -65,6 +65,18 @@ test "nor does it take an offer that its player hasn't seen" {
   expect tab.texts(css(".promise h3")) == []
   tab.click("Rent to Inés for $64")
   expect tab.texts(css(".promise h3")) == ["Inés: 4 celadon bowls"]
+}
+
+// Another tab has undone the throw, and the bowl's id has gone to Wren's vase.
+test "nor pack another pot in place of the one in its hand" {
+  tab = open_tab("/")
+  tab.click("Throw one cobalt bowl")
+  tab.press_in(pile("Cobalt bowl"), "enter")
+  var elsewhere = Studio()
+  elsewhere.accept(:wren)
+  tab.store(:local, "one-full-kiln", json.encode(elsewhere), is_heard: false)
+  tab.press("enter")
+  expect shelves(tab)[0] == "empty" and advice(tab).starts_with("Wren’s oxblood vase")
 }
 
 fn open_with_a_move_to_redo() -> BrowserTab {

@@ -41,6 +41,30 @@ pub fn make_move(edit studio: Studio, move: Move) -> Bool {
   true
 }
 
+// Makes a move that the player chose while looking at `seen`. Another tab may have changed the game
+// since then.
+pub fn make_move_as_seen(edit studio: Studio, seen: Studio, move: Move) -> Bool {
+  spec before = old studio
+
+  // The player is only ever bound to a piece and to terms that they were shown.
+  claim every id, loan in studio.ledger.loans {
+    before.ledger.loans.has(id) or any offer in seen.week.offers {
+      move == :accept(offer.terms.owner)
+        and loan.terms == offer.terms
+        and studio.pots.get(id) == offer.pot
+    }
+  }
+
+  // Pots are only packed or taken out if the player saw these pots, this kiln and this heat.
+  claim (every id: Int { studio.kiln.load.get(id) == before.kiln.load.get(id) })
+    or (seen.pots == before.pots
+      and seen.kiln == before.kiln
+      and seen.burner == before.burner
+      and seen.week.draft == before.week.draft)
+
+  make_move(edit studio, move)
+}
+
 fn apply(edit studio: Studio, move: Move) {
   match move {
     :buy_clay => studio.buy_clay()
