@@ -14,7 +14,7 @@ pub var history = History<Studio>.new(max_steps: 200)
 pub live studio = @save.value
 pub live is_save_unreadable = @save.is_unreadable
 
-// Returns false if the rules refuse the move.
+// Returns false if the rules refuse the move, or another tab has changed what it would do.
 pub fn play(move: Move) -> ignorable Bool {
   seen = copy @studio
   @save.read_again()

@@ -1,6 +1,6 @@
 import json
 import test_tabs { BrowserTab, css, open_tab }
-import ./player { advice, go_to, open_with_cash, pack, pile, shelves, show_shelf }
+import ./player { advice, go_to, open_with_cash, pack, pile, shelves, show_shelf, studio_with_cash }
 
 with test_tabs
 
@@ -24,11 +24,15 @@ test "a week that has ended can't be undone" {
   expect tab.is_disabled("Undo")
 }
 
-// Saves a game whose first week has passed, as another tab would, without this one hearing of it.
+// Saves a game as another tab would, without this one hearing of it.
+fn save_unheard(tab: BrowserTab, elsewhere: Studio) {
+  tab.store(:local, "one-full-kiln", json.encode(elsewhere), is_heard: false)
+}
+
 fn end_week_elsewhere(tab: BrowserTab) {
   var elsewhere = Studio()
   elsewhere.end_week(1)
-  tab.store(:local, "one-full-kiln", json.encode(elsewhere), is_heard: false)
+  save_unheard(tab, elsewhere)
 }
 
 test "nor can a week that another tab ended while this one was asleep" {
@@ -74,9 +78,23 @@ test "nor pack another pot in place of the one in its hand" {
   tab.press_in(pile("Cobalt bowl"), "enter")
   var elsewhere = Studio()
   elsewhere.accept(:wren)
-  tab.store(:local, "one-full-kiln", json.encode(elsewhere), is_heard: false)
+  save_unheard(tab, elsewhere)
   tab.press("enter")
   expect shelves(tab)[0] == "empty" and advice(tab).starts_with("Wren’s oxblood vase")
+}
+
+test "its apprentice waits to be asked again, and doesn't blame the kiln" {
+  tab = open_with_cash(300)
+  go_to(tab, "Upgrades")
+  tab.click("Hire for $300")
+  var elsewhere = studio_with_cash(300)
+  elsewhere.upgrade(:crew(:apprentice))
+  elsewhere.end_week(1)
+  save_unheard(tab, elsewhere)
+  tab.click("Apprentice, pack these")
+  expect tab.is_visible("Let the week pass") and tab.count(css(".toast")) == 0
+  tab.click("Apprentice, pack these")
+  expect tab.is_visible("Fire 6 pots")
 }
 
 fn open_with_a_move_to_redo() -> BrowserTab {

@@ -62,7 +62,13 @@ pub fn make_move_as_seen(edit studio: Studio, seen: Studio, move: Move) -> Bool 
       and seen.burner == before.burner
       and seen.week.draft == before.week.draft)
 
+  if studio != seen and not means_the_same_in_any_game(move) { return false }
   make_move(edit studio, move)
+}
+
+// Each of these names all that it buys or makes. The others point at an offer, a pot or a load.
+fn means_the_same_in_any_game(move: Move) -> Bool {
+  move is :buy_clay | :buy_glaze(_) | :upgrade(_) | :throw(_)
 }
 
 fn apply(edit studio: Studio, move: Move) {

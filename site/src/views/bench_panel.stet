@@ -9,7 +9,7 @@ import ./pottery { Portrait }
 
 fn ask_apprentice() {
   hand.let_go()
-  game.play(:pack_the_rest)
+  if not game.play(:pack_the_rest) { return }
   left = game.studio.pots.size - game.studio.kiln.load.size
   if left > 0 {
     toasts.show("Your apprentice found no safe place for {left.with_noun("pot", "pots")}.")
