@@ -16,6 +16,16 @@ test "moves are undone and redone one at a time" {
   expect shelves(tab)[0] == "1 pot, 10 cm" and tab.is_disabled("Redo")
 }
 
+// Throwing for the hill kiln and packing it by hand can take this many moves.
+test "Undo goes back to the start of even a long week" {
+  set_time_limit(120s)
+  tab = open_with_cash(2500)
+  for _ in 0..250 { tab.click("Buy 10 kg, $10") }
+  expect tab.texts(css("#cash")) == ["$0"]
+  while tab.is_enabled("Undo") { tab.click("Undo") }
+  expect tab.texts(css("#cash")) == ["$2,500"]
+}
+
 test "a week that has ended can't be undone" {
   tab = open_tab("/")
   tab.click("Buy 10 kg, $10")
