@@ -8,8 +8,8 @@ import ./rules/studio { Studio }
 live save =
   storage.slot("one-full-kiln", Studio(), from_text: read_save, on.outside_change: @history.clear())
 
-// This only goes back to the start of the week, so a settlement can never be undone.
-pub var history = History<Studio>.new(max_steps: 200)
+// This is cleared when a week ends, so a settlement can never be undone, and it needs no limit.
+pub var history = History<Studio>.new(max_steps: Size.largest())
 
 pub live studio = @save.value
 pub live is_save_unreadable = @save.is_unreadable
