@@ -29,3 +29,12 @@ test "an arrow key that's held down keeps the pot moving" {
   tab.key_up("left")
   expect tab.attribute(css(".held"), "transform") == "translate(180 150)"
 }
+
+test "a pot that's been pushed against a wall comes away at the first press" {
+  tab = open_tab("/")
+  tab.press_in(pile("Cobalt mug"), "enter")
+  for _ in 0..25 { tab.press("left") }
+  expect tab.attribute(css(".held"), "transform") == "translate(55 150)"
+  tab.press("right")
+  expect tab.attribute(css(".held"), "transform") == "translate(65 150)"
+}
