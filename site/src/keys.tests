@@ -1,5 +1,6 @@
 import test_tabs { css, open_tab }
-import ./player { pile, shelves }
+import ./player { go_to, open_with, pile, shelves, studio_with_cash }
+import ./rules/pots { Form, Pot }
 
 with test_tabs
 
@@ -37,4 +38,43 @@ test "a pot that's been pushed against a wall comes away at the first press" {
   expect tab.attribute(css(".held"), "transform") == "translate(55 150)"
   tab.press("right")
   expect tab.attribute(css(".held"), "transform") == "translate(65 150)"
+}
+
+table Key  | across: Int | along: Int | climb: Int {
+  left     | -10         | 0          | 0
+  right    | 10          | 0          | 0
+  up       | 0           | -10        | 0
+  down     | 0           | 10         | 0
+  pageup   | 0           | 0          | 1
+  pagedown | 0           | 0          | -1
+}
+
+// A long run of one key is enough to reach a wall from the middle of the shelf.
+data Run { key: Key, is_long: Bool }
+type Runs = List<Run> where 2 <= it.size <= 6
+
+test "in an empty kiln, each key moves any pot one step, as far as there's room" (
+  form: Form,
+  runs: Runs,
+) {
+  set_time_limit(120s)
+  var studio = studio_with_cash(220), x = 220, y = 150, shelf = 1
+  studio.throw(Pot { form, glaze: :cobalt })
+  tab = open_with(studio)
+  tab.press_in(pile("Cobalt {form.name}"), "enter")
+  for run in runs {
+    for _ in 0..if run.is_long { 20 } else { 1 } {
+      tab.press(run.key.name)
+      x = (x + run.key.across).clamp(form.radius, 440 - form.radius)
+      y = (y + run.key.along).clamp(form.radius, 300 - form.radius)
+      shelf = (shelf + run.key.climb).clamp(1, 3)
+    }
+
+    expect tab.attribute(css(".held"), "transform") == "translate({x} {y})"
+  }
+
+  // A press that had nowhere to go isn't saved up until there's room for it.
+  go_to(tab, "Upgrades")
+  tab.click("Buy for $220")
+  expect tab.name_of(css("#shelf")) == "Shelf {shelf} from above"
 }
