@@ -43,7 +43,9 @@ pub fn outlook_at(standing: Pot, spot: Spot) -> Outlook {
   Outlook(standing.glaze, @heat_map.at(spot.x, spot.y), game.studio.burner)
 }
 
-pub fn show_shelf(index: Int) { @chosen_shelf = index }
+pub fn show_shelf(index: Int) {
+  if 0 <= index < game.studio.kiln.shelving.count { @chosen_shelf = index }
+}
 
 pub fn pick_up(id: Int) {
   @held = id
@@ -52,9 +54,10 @@ pub fn pick_up(id: Int) {
 
 pub fn let_go() { @held = none }
 
+// The aim stops where the held pot meets a wall, so that the next nudge starts from there.
 pub fn aim_at(x: Int, y: Int) {
-  chamber = game.studio.kiln.chamber
-  @aim = (x.clamp(0, chamber.width), y.clamp(0, chamber.depth))
+  (chamber, radius) = (game.studio.kiln.chamber, @pot?.form.radius else 0)
+  @aim = (x.clamp(radius, chamber.width - radius), y.clamp(radius, chamber.depth - radius))
 }
 
 // Moves the aim, which starts from the middle of the shelf.

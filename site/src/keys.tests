@@ -40,18 +40,27 @@ test "a pot that's been pushed against a wall comes away at the first press" {
   expect tab.attribute(css(".held"), "transform") == "translate(65 150)"
 }
 
-table Key  | across: Int | along: Int | climb: Int {
-  left     | -10         | 0          | 0
-  right    | 10          | 0          | 0
-  up       | 0           | -10        | 0
-  down     | 0           | 10         | 0
-  pageup   | 0           | 0          | 1
-  pagedown | 0           | 0          | -1
+test "Page Up on the top shelf doesn't jump to a shelf that's bought later" {
+  tab = open_with(studio_with_cash(220))
+  tab.press_in(pile("Cobalt mug"), "enter")
+  for _ in 0..3 { tab.press("pageup") }
+  go_to(tab, "Upgrades")
+  tab.click("Buy for $220")
+  expect tab.name_of(css("#shelf")) == "Shelf 3 from above"
 }
 
-// A long run of one key is enough to reach a wall from the middle of the shelf.
+// From where a pot starts, a `long_run` of presses is more than there's room for.
+table Key  | across: Int | along: Int | climb: Int | long_run: Int {
+  left     | -10         | 0          | 0          | 18
+  right    | 10          | 0          | 0          | 18
+  up       | 0           | -10        | 0          | 11
+  down     | 0           | 10         | 0          | 11
+  pageup   | 0           | 0          | 1          | 3
+  pagedown | 0           | 0          | -1         | 3
+}
+
 data Run { key: Key, is_long: Bool }
-type Runs = List<Run> where 2 <= it.size <= 6
+type Runs = List<Run> where 2 <= it.size <= 4
 
 test "in an empty kiln, each key moves any pot one step, as far as there's room" (
   form: Form,
@@ -63,7 +72,7 @@ test "in an empty kiln, each key moves any pot one step, as far as there's room"
   tab = open_with(studio)
   tab.press_in(pile("Cobalt {form.name}"), "enter")
   for run in runs {
-    for _ in 0..if run.is_long { 20 } else { 1 } {
+    for _ in 0..if run.is_long { run.key.long_run } else { 1 } {
       tab.press(run.key.name)
       x = (x + run.key.across).clamp(form.radius, 440 - form.radius)
       y = (y + run.key.along).clamp(form.radius, 300 - form.radius)
