@@ -41,6 +41,13 @@ test "the open kiln shows each pot's heat, grade and fate, and the accounts add 
   expect tab.texts(css("#cash")) == ["−$26"] and tab.texts(css(".pile .owner")) == ["Tomo’s, due"]
 }
 
+test "it names each pot and the heat that it wanted, with no need to hover" {
+  tab = fire_a_mixed_load()
+  tab.click("Open the kiln")
+  expect tab.has_text(css(".rack li", showing: "Waster"), "Honey mug best at 1180°")
+  expect tab.has_text(css(".rack li", showing: "Second"), "Tenmoku mug best at 1270°")
+}
+
 test "a reload while the kiln burns neither loses the firing nor repeats it" {
   tab = fire_a_mixed_load()
   tab.reload()
