@@ -1,6 +1,6 @@
 import json
 import test_tabs { css, open_blank_tab, open_tab }
-import ./player { pack }
+import ./player { go_to, pack }
 import ./rules/studio { Studio }
 
 with test_tabs
@@ -61,6 +61,25 @@ test "so is one that no play could give, and the new game in its place can be pl
   for button in ["Let the week pass", "On to week 2"] { tab.click(button) }
   expect tab.texts(css("#week, #cash")) == ["2", "$160"] and tab.count(css(".alert")) == 0
   expect tab.stored(:local, "one-full-kiln.unread") == damaged
+}
+
+test "no screen keeps anything in a tooltip that the keyboard can't reach" {
+  // The help also gives the header's goal, and the wheel also names the scale's glazes.
+  mouse_only = css(`[data-tip]:not(button, [tabindex="0"], :has(> #best), .scale li)`)
+  tab = open_tab("/")
+  pack(tab, "Honey mug", [(385, 55)])
+  for corner in ["Upgrades", "Wheel", "Neighbors"] {
+    go_to(tab, corner)
+    expect tab.count(mouse_only) == 0
+  }
+
+  for button in [
+    "Rent to Wren for $85", "Fire 1 pot", "Go ahead and pay", "Open the kiln", "On to week 2",
+    "The books", "Neighbors’ pieces", "Close", "How to play",
+  ] {
+    tab.click(button)
+    expect (button, tab.count(mouse_only)) == (button, 0)
+  }
 }
 
 test "the page fits a phone" {
