@@ -29,7 +29,7 @@ h3 { margin-top: 0.6rem; color: var(--muted-foreground); font-size: 0.9rem }
   display: flex;
   flex-direction: column;
   align-items: center;
-  width: 5.25rem;
+  width: 6rem;
   margin: 0;
   font-size: 0.85rem;
   line-height: 1.3;

@@ -107,16 +107,9 @@ view Rack(title: Str, lines: List<Line>) {
 }
 
 view Piece(line: Line) {
-  title = pot_title(line.pot, none)
-
-  <span
-    class="stand"
-    role="img"
-    aria-label={title}
-    data-tip="{title}, best at {line.pot.glaze.ideal}°"
-  >
-    <Portrait pot={line.pot} heat={line.fired?.heat}/>
-  </span>
+  <span class="stand"><Portrait pot={line.pot} heat={line.fired?.heat}/></span>
+  <small>{pot_title(line.pot, none)}</small>
+  <small>"best at {line.pot.glaze.ideal}°"</small>
   if line.fired is some(fired) {
     <span class="grade grade-{fired.grade().name}">"{fired.grade().label} {fired.heat}°"</span>
   }

@@ -27,11 +27,11 @@ test "the open kiln shows each pot's heat, grade and fate, and the accounts add 
   expect tab.texts(css("#summary")) == ["The fire ran 3° hot, and 2 of 4 came out fine or better."]
   expect tab.texts(css(".racks h3, .rack li")) == [
     "Shelf 2",
-    "Waster 1293° $0 scrapped",
+    "Honey mug best at 1180° Waster 1293° $0 scrapped",
     "Shelf 1",
-    "Prize 1274° $16 back to Tomo",
-    "Second 1291° −$30 paid to Tomo",
-    "Prize 1198° $18 sold",
+    "Tenmoku mug best at 1270° Prize 1274° $16 back to Tomo",
+    "Tenmoku mug best at 1270° Second 1291° −$30 paid to Tomo",
+    "Honey mug best at 1180° Prize 1198° $18 sold",
   ]
   expect tab.count(css(".rack .overfired")) == 2 and tab.count(css(".rack .bloom")) == 2
   expect tab.texts(css(".opening dd")) == ["$18", "$16", "−$30", "−$150", "−$146"]
@@ -44,8 +44,8 @@ test "the open kiln shows each pot's heat, grade and fate, and the accounts add 
 test "it names each pot and the heat that it wanted, with no need to hover" {
   tab = fire_a_mixed_load()
   tab.click("Open the kiln")
-  expect tab.has_text(css(".rack li", showing: "Waster"), "Honey mug best at 1180°")
-  expect tab.has_text(css(".rack li", showing: "Second"), "Tenmoku mug best at 1270°")
+  expect tab.texts(css(".rack li", showing: "Waster"))[0].starts_with("Honey mug best at 1180°")
+  expect tab.texts(css(".rack li", showing: "Second"))[0].starts_with("Tenmoku mug best at 1270°")
 }
 
 test "a reload while the kiln burns neither loses the firing nor repeats it" {
@@ -61,7 +61,8 @@ test "a cold week lists the pieces that missed it" {
   tab.click("Rent to Wren for $85")
   tab.click("Let the week pass")
   tab.click("Go ahead and pay")
-  expect tab.texts(css(".racks h3, .rack li")) == ["Not fired in time", "−$160 paid to Wren"]
+  expect tab.texts(css(".racks h3, .rack li"))
+    == ["Not fired in time", "Oxblood vase best at 1290° −$160 paid to Wren"]
   expect tab.texts(css(".opening dd")) == ["$0", "$0", "−$160", "$40", "−$120"]
 }
 
