@@ -59,26 +59,18 @@ table Key  | across: Int | along: Int | climb: Int | long_run: Int {
   pagedown | 0           | 0          | -1         | 3
 }
 
-data Run { key: Key, is_long: Bool }
-type Runs = List<Run> where 2 <= it.size <= 4
-
-test "in an empty kiln, each key moves any pot one step, as far as there's room" (
-  form: Form,
-  runs: Runs,
-) {
+test "in an empty kiln, each key moves any pot one step, as far as there's room" {
   set_time_limit(120s)
+  (form, pushed) = (each(Form.all), each(Key.all))
   var studio = studio_with_cash(220), x = 220, y = 150, shelf = 1
   studio.throw(Pot { form, glaze: :cobalt })
   tab = open_with(studio)
   tab.press_in(pile("Cobalt {form.name}"), "enter")
-  for run in runs {
-    for _ in 0..if run.is_long { run.key.long_run } else { 1 } {
-      tab.press(run.key.name)
-      x = (x + run.key.across).clamp(form.radius, 440 - form.radius)
-      y = (y + run.key.along).clamp(form.radius, 300 - form.radius)
-      shelf = (shelf + run.key.climb).clamp(1, 3)
-    }
-
+  for key in List.filled(pushed.long_run, pushed) + [Key.left, :right, :up, :down] {
+    tab.press(key.name)
+    x = (x + key.across).clamp(form.radius, 440 - form.radius)
+    y = (y + key.along).clamp(form.radius, 300 - form.radius)
+    shelf = (shelf + key.climb).clamp(1, 3)
     expect tab.attribute(css(".held"), "transform") == "translate({x} {y})"
   }
 
