@@ -62,6 +62,18 @@ test "a saved game isn't read if its books skip or repeat a week" {
   expect read_save(saved_in_week_4.utf8_lossy().replace(before, after)) is none
 }
 
+test "nor if it shows a piece paid for twice, or both paid for and returned" {
+  var studio = Studio()
+  studio.accept(:wren)
+  studio.end_week(1)
+  line = json.encode(studio.last_report).cut_text(`"lines":[`).1?.strip_suffix("]}")
+    else panic("The report has no lines.")
+  (before, after) =
+    each((Text(line), "{line},{line}"), (`"outcome":"compensated"`, `"outcome":"returned"`))
+  expect read_save(json.encode(studio)) == studio
+  expect read_save(json.encode(studio).replace(before, after)) is none
+}
+
 // A copy of `saved` for each number in it, with just that number replaced.
 fn with_each_number_as(saved: Str, number: Int) -> List<Text> {
   in_number = ascii_set("-0123456789")
