@@ -1,5 +1,6 @@
 import ./moves { Move, make_move }
 import ./pots { Pot }
+import ./report { Report }
 
 // The first version of the game saved this, after three firings and with its kiln packed for
 // another.
@@ -116,5 +117,27 @@ test "whichever number has been changed, a game that's read can be played on" {
 
     for seed in 0..2 { studio.end_week(seed) }
     expect studio.ledger.loans.all((_, loan) => loan.outcome != :held)
+  }
+}
+
+// A copy of `saved` for each line of its report, with just that line there this many times.
+fn with_each_line(saved: Str, times: Int) -> List<Text> {
+  report = json.decode<Studio>(saved).last_report else panic("No week has ended.")
+  List.filled_by(report.lines.size, at => {
+    lines = report.lines[..at] + List.filled(times, report.lines[at]) + report.lines[at + 1..]
+    saved.replace(json.encode(report), json.encode(Report { ..report, lines }))
+  })
+}
+
+test "whichever number or line has been changed, the ledger, books and report that are read agree" {
+  game = busy_game()
+  damaged =
+    with_each_number_as(game, each(0, 1, 777)) + with_each_line(game, 0) + with_each_line(game, 2)
+  for saved in damaged {
+    studio = read_save(saved) else continue
+    report = studio.last_report else panic("The report has gone.")
+    expect studio.books.sum(week => week.rent + week.compensation) == studio.ledger.balance()
+    expect report.totals() == studio.books.last()
+    expect Set.of(report.lines.map(line => line.id)).size == report.lines.size
   }
 }
