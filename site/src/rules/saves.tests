@@ -137,7 +137,9 @@ test "whichever number or line has been changed, the ledger, books and report th
     studio = read_save(saved) else continue
     report = studio.last_report else panic("The report has gone.")
     expect studio.books.sum(week => week.rent + week.compensation) == studio.ledger.balance()
-    expect report.totals() == studio.books.last()
+    (shown, booked) = (report.totals(), studio.books[studio.books.size - 1])
+    expect (shown.week, shown.sales, shown.rent, shown.compensation)
+      == (booked.week, booked.sales, booked.rent, booked.compensation)
     expect Set.of(report.lines.map(line => line.id)).size == report.lines.size
   }
 }

@@ -60,6 +60,18 @@ pub type Studio {
   // The books have each week that has ended, once and in order.
   claim @books.size + 1 == @week.number
   claim every index, totals in @books { totals.week == index + 1 }
+  // Over the whole game, the books have just the fees and compensation that the ledger has.
+  claim @books.sum(totals => totals.rent + totals.compensation) == @ledger.as_agreed()
+  // The last report is of the books' last week, adds up to its money, and lists no pot twice. This
+  // leaves out the wood and the grades, so that their tables can change without refusing old saves.
+  claim @last_report?.week == @books.last()?.week
+  claim if @last_report is some(report) and @books.last() is some(totals) {
+    report.lines.sum(line => line.amount) == totals.sales + totals.rent + totals.compensation
+  }
+  // allow(slow-guard): A report has a line for each pot, and a kiln holds about a hundred.
+  claim if @last_report is some(report) {
+    every line in report.lines { report.lines.count(other => other.id == line.id) <= 1 }
+  }
 
 pub Studio is Json
 
