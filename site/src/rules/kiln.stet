@@ -235,6 +235,15 @@ pub proof fn shelves_are_in_order(kiln: Kiln, low: Int, high: Int) {
   claim 0 < kiln.elevation(low) <= kiln.elevation(high) <= kiln.chamber.height
 }
 
+// The bottom shelf lies on the floor, and the tallest pot on each shelf sets the height of the
+// next.
+pub proof fn shelves_rest_on_the_tallest_pot(kiln: Kiln, shelf: Int) {
+  require 0 < shelf < kiln.shelving.count
+  claim kiln.elevation(0) == kiln.shelving.thickness
+  claim kiln.elevation(shelf) - kiln.shelving.thickness
+    == kiln.elevation(shelf - 1) + kiln.headroom(shelf - 1)
+}
+
 // No pot is crushed: its rim is no higher than the roof, or the underside of any shelf above it.
 pub proof fn no_pot_is_crushed(kiln: Kiln, id: Int, placed: Placed, above: Int) {
   require kiln.load.get(id) == placed and placed.spot.shelf < above <= kiln.shelving.count

@@ -189,7 +189,22 @@ pub fn Studio.lack_for(self, pot: Pot) -> Refusal? {
 }
 
 pub fn Studio.throw(edit self, pot: Pot) {
-  claim if fails { identical(self, old self) }
+  spec before = old self
+  claim succeeds
+    == (before.hours_used + pot.form.hours <= before.crew.hours
+      and pot.form.clay <= before.clay
+      and before.coats_of(pot.glaze) > 0)
+  claim if fails { identical(self, before) }
+
+  // It makes just that pot, and uses up its clay, a coat of its glaze and its hours.
+  claim if succeeds {
+    @pots.size == before.pots.size + 1
+      and @clay == before.clay - pot.form.clay
+      and @coats_of(pot.glaze) == before.coats_of(pot.glaze) - 1
+      and @hours_used == before.hours_used + pot.form.hours
+  }
+
+  claim every id, made in @pots { before.pots.has(id) or made == pot }
 
   if @lack_for(pot) is some(lack) { fail lack }
   @hours_used += pot.form.hours
@@ -264,7 +279,7 @@ pub fn Studio.report_at(self, drift: Int) -> Report {
       == Int(@kiln.load.has(id) or @ledger.falls_due(id, @week.number, false))
   }
 
-  // A line shows the real pot, with the heat where it stood.
+  // A line shows the real pot, with the heat where it stood and its glaze's grade at that heat.
   claim every line in result.lines {
     @pots.get(line.id) == line.pot and line.fired?.spot == @kiln.load.get(line.id)?.spot
   }
@@ -273,6 +288,7 @@ pub fn Studio.report_at(self, drift: Int) -> Report {
     if line.fired is some(fired) {
       fired.pot == line.pot
         and fired.heat == forecast(@kiln, @burner, @week.draft, fired.spot) + drift
+        and fired.grade() == line.pot.glaze.grade_at(fired.heat)
     }
   }
 
