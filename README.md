@@ -9,6 +9,26 @@ It's written in Stet, whose pages are experimental. It has only been tried in Ch
     stet test
     stet prove
 
+## Questions for the owner
+
+SPEC.md doesn't settle these. Each says what the game does today.
+
+- **Is an agreement binding at once?** Undo takes one back for free until the week ends, so a player
+  can try the pieces in the kiln first. They're then neither returned in the ledger nor compensated.
+  The alternative is for Undo to stop at an agreement.
+- **Should an upgrade warn that it changes the heat?** Packed pots stay where they are, and may then
+  be spoiled, even if the apprentice packed them. The forecast shows it. It could ask first instead.
+- **Should Fire ask about a neighbor's piece that's only at risk?** It asks just when one is forecast
+  to be spoiled or left out, so the drift can cost compensation with only a "?" and a badge as warning.
+- **Should the apprentice pack what's due first?** They go by height, so a piece that could wait a
+  week can take the place of one that can't.
+- **Must the lit band be exact?** It's drawn from a smooth heat, and grades go by whole degrees, which
+  differ from that by up to 2°. At its edge, a pot can be a grade lower. The pot's own label is right.
+- **Must a save outlast a crash?** A browser that's killed can lose its last minute of saves. Stet's
+  `:unsent` area would keep them, but today's saves would have to be moved there.
+- **Should a save that's been edited to cheat be refused?** It's played on if it passes the checks
+  below. Without a server, that could only be made harder.
+
 ## How to play
 
 Each week:
@@ -35,7 +55,8 @@ don't show that the page never panics. They take the tables of sizes, prices and
 
 **Pots never overlap or exceed their shelf's headroom** (kiln.stet).
 - Proved, of every kiln: each footprint is on a shelf, and no point is under two pots. A shelf's
-  headroom is the height of its tallest pot, and no rim is above the next shelf or the roof.
+  headroom is the height of its tallest pot, the next shelf rests just there, and no rim is above
+  that shelf or the roof.
 - Proved: an upgrade that's paid for is fitted, and leaves every pot in its place on its shelf.
 - Only tested: that a pot which fits is let in, and that one slides to the nearest gap.
 
@@ -53,9 +74,12 @@ firing.stet, apprentice.stet).
   kiln, shelving and burner. Also that the apprentice packs anything, and what they choose.
 
 **Every neighbor's piece is returned or compensated at the agreed price, exactly once**
-(ledger.stet, report.stet, studio.stet).
+(ledger.stet, report.stet, studio.stet, moves.stet).
 - Proved: any of the week's offers can be taken, and is then gone. It brings just the pieces that
   were offered, each with a loan on the terms that were offered.
+- Proved: even if another tab has changed the game, a move takes on a piece only on terms that its
+  player saw, and packs or unpacks only the kiln that they saw. That the page passes in what was on
+  the screen, and that a move goes ahead when it should, are only tested.
 - Proved: a piece is in the studio for just as long as it's unsettled, which is never past its week.
   It's returned if it came out fine or better, is otherwise compensated, and is never sold. No move
   or later week changes its terms or its settlement.
@@ -64,7 +88,8 @@ firing.stet, apprentice.stet).
   the market's price or half of it, and a waster gets nothing.
 - Proved: a week's end changes the cash by just those lines, and the wood or the wages. That's the
   profit in the books. A move costs just its price, never adds to a debt, and changes nothing if it's
-  refused.
+  refused. Over the whole game, the books have just the ledger's fees and compensation.
+- Proved: a pot can be thrown just when there's clay, glaze and time for it, and it uses them up.
 - Only tested: the market's prices, which pots go at half price, the count of good pots, and that
   each move calls the right rule.
 
@@ -75,10 +100,14 @@ tested: in one tab, in two, in one that missed another's save, and with the stor
 - Checked each time that a save is read, and proved of every move and week: the pots fit the kiln,
   and the unsettled pieces are in the studio. Clay and glaze aren't negative, and the hours are
   within the crew's. Fees and compensation are above $0. An offer has 1 to 12 pieces, is due this week
-  or next, and is its owner's only one. The books have each past week once.
+  or next, and is its owner's only one. The books have each past week once, and the same total for
+  the neighbors as the ledger. The last report lists no pot twice, and its lines add up to that week's
+  sales, rent and compensation.
 - Checked when it's read, and not proved: no number has more than nine digits. That real games stay
   within this, and that a game within it can be played on without overflow, are only tested.
-- Not checked: that the money was really earned, or that past weeks' figures add up.
+- Not checked: that the money was really earned, the last report's heats and owners, or past weeks'
+  wood, wages, counts of pots and earlier sales.
+- These checks use the tables, so a smaller kiln, fewer hours or a different fame needs a migration.
 
 All that the page shows and does is only tested: its figures and drawings, dragging, touch, keys,
 reloads, and two tabs at once. So is that the game can be won, which a simple player in moves.tests
