@@ -34,3 +34,20 @@ test "the apprentice says how many pots they left out" {
   expect tab.has_text(css(".toast"), "Your apprentice found no safe place for 1 pot.")
   expect tab.texts(css(".pile .name")) == ["Oxblood vase"]
 }
+
+test "with all three offers taken, the apprentice packs everything that's due" {
+  tab = open_with_cash(300)
+  go_to(tab, "Upgrades")
+  tab.click("Hire for $300")
+  go_to(tab, "Neighbors")
+  for offer in ["Inés for $54", "Tomo for $64", "Wren for $85"] { tab.click("Rent to {offer}") }
+  tab.click("Apprentice, pack these")
+  expect tab.texts(css(".pile .due")) == []
+  expect not tab.texts(css("#forecast dt")).has("Compensation")
+
+  tab.click(css("#forecast .primary"))
+  tab.click("Open the kiln")
+  fates = tab.texts(css(".rack small:last-child"))
+  expect fates.count(fate => fate == "back to Inés") == 3 and fates.has("back to Wren")
+  expect fates.has("back to Tomo") and fates.has("sold")
+}
