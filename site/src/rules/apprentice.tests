@@ -1,5 +1,5 @@
 import ./equipment { Burner, Chamber, Shelving }
-import ./studio { Equipment, studio_with }
+import ./studio { Equipment, studio_with, with_only }
 
 test "the apprentice finds good heat for the first six mugs" {
   var studio = Studio()
@@ -42,6 +42,14 @@ test "nor with any kiln, shelves and burner, however far the fire drifts" {
   }
 }
 
+// The player stands one of their newest pots on each of these shelves, if it fits.
+fn begin_packing(edit studio: Studio, shelves: [u8]) {
+  for index, id in studio.pots.keys().reversed() {
+    shelf = Int(shelves.get(index) else break) % studio.kiln.shelving.count
+    studio.place(id, Spot { shelf, x: 150, y: 150 }) catch _ { continue }
+  }
+}
+
 test "in a kiln that the player has begun, the apprentice spoils nothing and changes no pot's heat" (
   equipment: Equipment,
   pots: List<Pot>,
@@ -49,11 +57,7 @@ test "in a kiln that the player has begun, the apprentice spoils nothing and cha
   seed: Int,
 ) {
   var studio = busy_studio(equipment, pots, seed)
-  for index, id in studio.pots.keys().reversed() {
-    shelf = Int(shelves.get(index) else break) % equipment.shelving.count
-    studio.place(id, Spot { shelf, x: 150, y: 150 }) catch _ { continue }
-  }
-
+  begin_packing(edit studio, shelves)
   drift = each(-1, 1) * equipment.burner.drift
   begun = Map.of(
     studio.report_at(drift).lines.filter(line => line.fired is not none),
@@ -87,4 +91,18 @@ test "with room to spare, the apprentice passes over fine heat for prize heat" {
   var studio = Studio()
   pack_the_rest(edit studio)
   expect studio.report_at(0).lines.count(line => line.fired?.grade() is some(:prize)) == 6
+}
+
+test "a due piece that would be packed alone is packed whatever else is on the bench" (
+  equipment: Equipment,
+  pots: List<Pot>,
+  shelves: List<u8>,
+  seed: Int,
+) {
+  var studio = busy_studio(equipment, pots, seed)
+  if each(false, true) { begin_packing(edit studio, shelves) }
+  var alone = with_only(studio, id => studio.kiln.load.has(id) or studio.ledger.terms(id)?.due == 2)
+  pack_the_rest(edit alone)
+  pack_the_rest(edit studio)
+  expect alone.kiln.load.keys().filter(id => not studio.kiln.load.has(id)) == []
 }

@@ -12,6 +12,16 @@ pub fn studio_with(equipment: Equipment, cash: Int) -> Studio {
   Studio { ..studio, own_money: cash }
 }
 
+// The studio as it would be with just these of its pots. None of its pieces may have been settled.
+pub fn with_only(studio: Studio, is_kept: fn(Int) -> Bool) -> Studio {
+  var ledger = Ledger()
+  for id, loan in studio.ledger.loans {
+    if is_kept(id) { ledger.sign(id, loan.terms) }
+  }
+
+  Studio { ..studio, pots: studio.pots.filter((id, _) => is_kept(id)), ledger }
+}
+
 test "a pot takes clay, a coat of glaze and time at the wheel" {
   var studio = Studio()
   studio.throw(cobalt_jug)
