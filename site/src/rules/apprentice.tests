@@ -1,4 +1,6 @@
+import random
 import ./equipment { Burner, Chamber, Shelving }
+import ./pots { Form, Glaze }
 import ./studio { Equipment, studio_with, with_only }
 
 test "the apprentice finds good heat for the first six mugs" {
@@ -105,4 +107,48 @@ test "a due piece that would be packed alone is packed whatever else is on the b
   pack_the_rest(edit alone)
   pack_the_rest(edit studio)
   expect alone.kiln.load.keys().filter(id => not studio.kiln.load.has(id)) == []
+}
+
+// A yardstick for how full a kiln can be, which pays no heed to what's due.
+fn pack_by_height(edit studio: Studio) {
+  bench = studio.pots
+    .map((id, pot) => (id, pot))
+    .sorted_by(((id, pot)) => (not studio.ledger.loans.has(id), -pot.form.height, -pot.glaze.ideal))
+  for shelf in 0..studio.kiln.shelving.count {
+    for (id, pot) in bench {
+      if not studio.kiln.load.has(id) { pack_one(edit studio, id, pot, shelf) }
+    }
+  }
+}
+
+// A week's work for the largest crew, drawn from these forms.
+fn full_bench(forms: [Form], seed: Int) -> List<Pot> {
+  var rng = random.new(seed)
+  List.filled_by(50, _ => Pot {
+    form: forms[rng.below(forms.size)],
+    glaze: Glaze.all[rng.below(Glaze.all.size)],
+  })
+}
+
+test "over many loads, putting the due pieces first costs less than one pot in fifty" {
+  set_time_limit(120s)
+  forms = Form.all[..each(1, 6)]
+  var packed = 0, yardstick = 0
+  for seed in 0..162 {
+    equipment = Equipment {
+      chamber: Chamber.all[seed % 3],
+      shelving: Shelving.all[seed / 3 % 3],
+      burner: Burner.all[seed / 9 % 3],
+      crew: :thrower,
+    }
+
+    var studio = busy_studio(equipment, full_bench(forms, seed), seed)
+    var by_height = copy studio
+    pack_the_rest(edit studio)
+    pack_by_height(edit by_height)
+    packed += studio.kiln.load.size
+    yardstick += by_height.kiln.load.size
+  }
+
+  expect 50 * packed > 49 * yardstick
 }

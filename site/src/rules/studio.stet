@@ -109,6 +109,9 @@ pub fn Studio.stock_of(self, form: Form) -> Int {
   @pots.count((id, pot) => pot.form == form and not @ledger.loans.has(id))
 }
 
+// Whether this is a neighbor's piece that has to be fired this week.
+pub fn Studio.is_due(self, id: Int) -> Bool { @ledger.terms(id)?.due == @week.number }
+
 // The most good pots that any firing has given.
 pub fn Studio.best_firing(self) -> Int { @books.map(totals => totals.good_pots).max() else 0 }
 

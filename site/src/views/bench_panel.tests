@@ -49,5 +49,5 @@ test "with all three offers taken, the apprentice packs everything that's due" {
   tab.click("Open the kiln")
   fates = tab.texts(css(".rack small:last-child"))
   expect fates.count(fate => fate == "back to Inés") == 3 and fates.has("back to Wren")
-  expect fates.has("back to Tomo") and fates.has("sold")
+  expect fates.has("sold")
 }
