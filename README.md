@@ -9,26 +9,6 @@ It's written in Stet, whose pages are experimental. It has only been tried in Ch
     stet test
     stet prove
 
-## Questions for the owner
-
-SPEC.md doesn't settle these. Each says what the game does today.
-
-- **Is an agreement binding at once?** Undo takes one back for free until the week ends, so a player
-  can try the pieces in the kiln first. They're then neither returned in the ledger nor compensated.
-  The alternative is for Undo to stop at an agreement.
-- **Should an upgrade warn that it changes the heat?** Packed pots stay where they are, and may then
-  be spoiled, even if the apprentice packed them. The forecast shows it. It could ask first instead.
-- **Should Fire ask about a neighbor's piece that's only at risk?** It asks just when one is forecast
-  to be spoiled or left out, so the drift can cost compensation with only a "?" and a badge as warning.
-- **Should the apprentice pack what's due first?** They go by height, so a piece that could wait a
-  week can take the place of one that can't.
-- **Must the lit band be exact?** It's drawn from a smooth heat, and grades go by whole degrees, which
-  differ from that by up to 2°. At its edge, a pot can be a grade lower. The pot's own label is right.
-- **Must a save outlast a crash?** A browser that's killed can lose its last minute of saves. Stet's
-  `:unsent` area would keep them, but today's saves would have to be moved there.
-- **Should a save that's been edited to cheat be refused?** It's played on if it passes the checks
-  below. Without a server, that could only be made harder.
-
 ## How to play
 
 Each week:
@@ -45,8 +25,33 @@ Each week:
    pack whatever you leave on the bench.
 
 Wood and compensation can put you in debt, which stops you from buying but never ends the game.
-Undo goes back as far as the start of the week, and can take back an agreement made in it. The game
-is saved in the browser after each move.
+Undo goes back as far as the start of the week. An agreement binds when its week ends, and until
+then Undo takes it back for free. The game is saved in the browser after each move.
+
+### No compensation by surprise
+
+A packed pot is *spoiled* if it's forecast to be a second or a waster, *at risk* if only the drift
+could make it one, and otherwise *safe*.
+
+- **The apprentice** first packs the pieces that are due this week, as if nothing else were on the
+  bench, and then uses the room that's left. If a due piece stays out, their message says how many.
+- **Ending the week** asks first just when a neighbor's piece is spoiled, at risk, or due and on the
+  bench. The question lists those pieces. It says what's owed if the forecast holds, and apart from
+  that, what the pieces at risk could cost.
+- **A promise** under Neighbors counts its pieces that are spoiled or at risk, and looks done only
+  when all are in the kiln and safe.
+- **An upgrade** doesn't ask first, and leaves the pots where they are. If it moves any from safe
+  toward spoiled, a message counts them, and those that are neighbors'. The message goes when the
+  game next changes, since Undo would no longer take back the purchase.
+
+### Limits
+
+- The lit band is a guide, and at its edge a pot can be a grade lower. The pot's own label is exact.
+- A browser crash may lose the last minute of play.
+- A save that was edited to cheat is played on, if it passes the checks below.
+- The apprentice doesn't try every arrangement. A due piece that they couldn't pack by itself, such
+  as one that needs other pots to lift its shelf into cooler air, gets first pick of each shelf. But
+  they don't choose the shelves' heights to suit it.
 
 ## The rules, and what's proved
 
