@@ -10,10 +10,15 @@ import ./pottery { Portrait }
 fn ask_apprentice() {
   hand.let_go()
   if not game.play(:pack_the_rest) { return }
-  left = game.studio.pots.size - game.studio.kiln.load.size
-  if left > 0 {
-    toasts.show("Your apprentice found no safe place for {left.with_noun("pot", "pots")}.")
+  left = game.studio.pots.keys().filter(id => not game.studio.kiln.load.has(id))
+  if left.is_empty() { return }
+  var message = "Your apprentice found no safe place for {left.size.with_noun("pot", "pots")}."
+  due = left.count(id => game.studio.is_due(id))
+  if due > 0 {
+    message += " That leaves out {due.with_noun("piece that’s", "pieces that are")} due this week."
   }
+
+  toasts.show(message)
 }
 
 pub view BenchPanel() {

@@ -19,7 +19,7 @@ test "an apprentice doubles the hours and packs the bench, and the kiln can be u
   expect shelves(tab) == ["empty", "empty", "empty"] and tab.count(css(".pile")) == 3
 }
 
-test "the apprentice says how many pots they left out" {
+test "the apprentice says how many pots they left out, and how many of those are due" {
   tab = open_with_cash(300)
   for index, title in ["Honey mug", "Honey mug", "Cobalt mug"] {
     show_shelf(tab, index + 1)
@@ -31,7 +31,9 @@ test "the apprentice says how many pots they left out" {
   go_to(tab, "Upgrades")
   tab.click("Hire for $300")
   tab.click("Apprentice, pack these")
-  expect tab.has_text(css(".toast"), "Your apprentice found no safe place for 1 pot.")
+  expect tab.is_visible(
+    "Your apprentice found no safe place for 1 pot. That leaves out 1 piece that’s due this week."
+  )
   expect tab.texts(css(".pile .name")) == ["Oxblood vase"]
 }
 
@@ -43,6 +45,7 @@ test "with all three offers taken, the apprentice packs everything that's due" {
   for offer in ["Inés for $54", "Tomo for $64", "Wren for $85"] { tab.click("Rent to {offer}") }
   tab.click("Apprentice, pack these")
   expect tab.texts(css(".pile .due")) == []
+  expect tab.is_visible("Your apprentice found no safe place for 7 pots.")
   expect not tab.texts(css("#forecast dt")).has("Compensation")
 
   tab.click(css("#forecast .primary"))
