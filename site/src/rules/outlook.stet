@@ -12,6 +12,14 @@ pub fn Outlook.new(glaze: Glaze, heat: Int, burner: Burner) -> Outlook {
   Outlook { heat, grade, is_at_risk: grade.is_good() and not is_safe }
 }
 
+// These run from best to worst.
+pub type Safety = safe | at_risk | spoiled
+
+pub fn Outlook.safety(self) -> Safety {
+  if not @grade.is_good() { return :spoiled }
+  if @is_at_risk { :at_risk } else { :safe }
+}
+
 // A pot that's shown as good, with no warning, comes out good however the firing drifts.
 pub proof fn no_pot_spoils_unwarned(glaze: Glaze, heat: i16, burner: Burner, fired_at: i16) {
   require heat - burner.drift <= fired_at <= heat + burner.drift

@@ -19,5 +19,5 @@ h3 { font-size: 1rem }
 .picture :global(svg) { max-width: 100% }
 
 .promise { border-color: transparent; background: var(--well) }
-.progress { color: var(--primary-text); font-weight: 700; line-height: 1.75rem }
+.progress { padding-block: 0.335rem; color: var(--primary-text); font-weight: 700 }
 .done { color: var(--gain) }

@@ -3,6 +3,7 @@ import ../game
 import ../rules/bench { Pile, promises }
 import ../rules/ledger { Terms }
 import ../rules/pots { Pot }
+import ../rules/warnings { safety_of }
 import ../words { centimeters, dollars }
 import ./pottery { Portrait }
 
@@ -30,12 +31,16 @@ pub view NeighborsPanel() {
 
 view Promise(pile: Pile) {
   terms = pile.terms else return
-  packed = pile.ids.count(id => game.studio.kiln.load.has(id))
+  packed = pile.ids.filter_map(id => safety_of(game.studio, id))
+  spoiled = packed.count(safety => safety == :spoiled)
+  at_risk = packed.count(safety => safety == :at_risk)
 
   <li class="promise">
     <Deal pot={pile.pot} count={pile.ids.size} terms={terms}/>
-    <p class="progress" class.done={packed == pile.ids.size}>
-      "Agreed: {packed} of {pile.ids.size} in the kiln"
+    <p class="progress" class.done={packed.count(safety => safety == :safe) == pile.ids.size}>
+      "Agreed: {packed.size} of {pile.ids.size} in the kiln"
+      if spoiled > 0 { ", {spoiled} would spoil" }
+      if at_risk > 0 { ", {at_risk} at risk" }
     </p>
   </li>
 }

@@ -46,3 +46,30 @@ test "a neighbor's vase can leave no height for a jug on another shelf" {
   click_shelf(tab, 240, 150)
   expect shelves(tab) == ["2 pots, 25 cm", "empty", "empty"]
 }
+
+test "a promise counts its pieces that would spoil, and those at risk" {
+  tab = open_tab("/")
+  go_to(tab, "Neighbors")
+  tab.click("Rent to Inés for $54")
+  pack(tab, "Inés’s celadon bowl", [(190, 200), (100, 75)])
+  expect tab.texts(css(".progress")) == ["Agreed: 2 of 3 in the kiln, 1 would spoil, 1 at risk"]
+  pack(tab, "Inés’s celadon bowl", [(365, 225)])
+  expect tab.texts(css(".progress:not(.done)"))
+    == ["Agreed: 3 of 3 in the kiln, 2 would spoil, 1 at risk"]
+}
+
+test "a promise looks done only when all of its pieces are in the kiln and safe" {
+  tab = open_tab("/")
+  go_to(tab, "Neighbors")
+  tab.click("Rent to Wren for $85")
+  expect tab.texts(css(".progress:not(.done)")) == ["Agreed: 0 of 1 in the kiln"]
+  pack(tab, "Wren’s oxblood vase", [(65, 150)])
+  expect tab.is_visible("1298°")
+  expect tab.texts(css(".progress:not(.done)")) == ["Agreed: 1 of 1 in the kiln, 1 at risk"]
+
+  for y in [150, 170] { click_shelf(tab, 65, y) }
+  expect tab.is_visible("1292°")
+  expect tab.texts(css(".progress.done")) == ["Agreed: 1 of 1 in the kiln"]
+  tab.click("Fire 1 pot")
+  expect tab.is_visible("Open the kiln")
+}
