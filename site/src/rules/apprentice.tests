@@ -20,7 +20,7 @@ test "in any week, nothing that the apprentice packs is spoiled" (seed: Int) {
 }
 
 // A studio in its second week, which has taken every offer and thrown what it can of `pots`.
-fn busy_studio(equipment: Equipment, pots: [Pot], seed: Int) -> Studio {
+pub fn busy_studio(equipment: Equipment, pots: [Pot], seed: Int) -> Studio {
   var studio = studio_with(equipment, 9000)
   studio.end_week(seed)
   for offer in copy studio.week.offers { studio.accept(offer.terms.owner) }

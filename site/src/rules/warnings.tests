@@ -1,0 +1,82 @@
+import json
+import random
+import ./apprentice { busy_studio }
+import ./kiln { Spot }
+import ./report { Line }
+import ./studio { Equipment }
+
+// A studio that has taken two weeks' offers, and has tried each pot in one place at random.
+fn careless_studio(equipment: Equipment, seed: Int) -> Studio {
+  var rng = random.new(seed), studio = busy_studio(equipment, [], seed)
+  studio.end_week(rng.below(1_000_000))
+  for offer in copy studio.week.offers { studio.accept(offer.terms.owner) }
+  for id in studio.pots.keys() {
+    spot = Spot {
+      shelf: rng.below(equipment.shelving.count),
+      x: rng.between(55, equipment.chamber.width - 55),
+      y: rng.between(55, equipment.chamber.depth - 55),
+    }
+
+    studio.place(id, spot) catch _ { continue }
+  }
+
+  studio
+}
+
+fn compensated_at(studio: Studio, drift: Int) -> List<Line> {
+  studio.report_at(drift).lines.filter(line => line.fate is :compensated(_))
+}
+
+test "a warning has just the pieces that some drift would make the player pay for" (
+  equipment: Equipment,
+  seed: Int,
+) {
+  studio = careless_studio(equipment, seed)
+  var payable = Map<Int, Line>()
+  for drift in -equipment.burner.drift..=equipment.burner.drift {
+    for line in compensated_at(studio, drift) { payable[line.id] = line }
+  }
+
+  as_forecast = compensated_at(studio, 0).map(line => line.id)
+  var counts = Map<Concern, Int>()
+  for id, line in payable {
+    :compensated(owner) = line.fate else panic("Only compensated pieces were kept.")
+    shelf = line.fired?.spot.shelf
+    trouble: Trouble = if shelf is none {
+      :left_out
+    } else if as_forecast.has(id) {
+      :spoiled
+    } else {
+      :at_risk
+    }
+
+    counts.increment(Concern { owner, pot: line.pot, shelf, trouble, compensation: -line.amount })
+  }
+
+  owed = -studio.report_at(0).totals().compensation
+  most = payable.values().sum(line => -line.amount)
+  expect Warning(studio) == Warning { counts, owed, at_risk: most - owed }
+}
+
+test "a warning is the same whichever way the fire will really drift" (
+  equipment: Equipment,
+  seed: Int,
+) {
+  studio = careless_studio(equipment, seed)
+  luck = each(-100, 100)
+  other = json.decode<Studio>(
+    json.encode(studio).replace("\"luck\":{studio.week.draft.luck}", "\"luck\":{luck}")
+  )
+  expect other.week.draft.luck == luck and Warning(other) == Warning(studio)
+  expect Warning(other).lines() == Warning(studio).lines()
+}
+
+test "pieces that differ only in their rent and their week share a line" {
+  var studio = Studio()
+  studio.accept(:tomo)
+  for (id, y) in [(7, 55), (8, 245)] { studio.place(id, Spot { shelf: 0, x: 385, y }) }
+  saved = json.encode(studio)
+  (start, rest) = saved.cut_text(`"fee":16,"compensation":30,"due":2`)
+  edited = start + `"fee":15,"compensation":30,"due":1` + (rest else panic("Tomo has no terms."))
+  expect Warning(json.decode<Studio>(edited)).counts.values() == [2]
+}
