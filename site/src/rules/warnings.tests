@@ -6,7 +6,7 @@ import ./report { Line }
 import ./studio { Equipment }
 
 // A studio that has taken two weeks' offers, and has tried each pot in one place at random.
-fn careless_studio(equipment: Equipment, seed: Int) -> Studio {
+pub fn careless_studio(equipment: Equipment, seed: Int) -> Studio {
   var rng = random.new(seed), studio = busy_studio(equipment, [], seed)
   studio.end_week(rng.below(1_000_000))
   for offer in copy studio.week.offers { studio.accept(offer.terms.owner) }

@@ -1,37 +1,37 @@
 // What the week would earn if it ended now, and the button that ends it.
 import icons { Icon }
-import widgets/dialog
 import ../game
 import ../hand
 import ../rules/outlook { Outlook }
 import ../rules/pots { Grade }
+import ../rules/studio { Studio }
+import ../rules/warnings { Warning }
 import ../words { dollars }
 import ./accounts { Accounts }
+import ./fire_question { FireQuestion }
 import ./opening
 
 live forecast = game.studio.report_at(0)
 live totals = @forecast.totals()
-live let_down = @forecast.lines.count(line => line.fate is :compensated(_))
 
-action end_week() {
-  skip if running
+// The game that the open question describes. A yes ends that week, and no other.
+var asked_about: Studio? = none
 
+fn ask_or_end_week() {
   hand.let_go()
   seen = copy game.studio
-  if @let_down > 0 and not await confirm_compensation() { return }
+  if Warning(seen).counts.is_empty() { end_week(seen) } else { @asked_about = seen }
+}
+
+fn answer(is_going_ahead: Bool) {
+  seen = @asked_about.take() else return
+  if is_going_ahead { end_week(seen) }
+}
+
+fn end_week(seen: Studio) {
   if not game.end_week(seen) { return }
   hand.show_shelf(0)
   opening.light_kiln()
-}
-
-fn confirm_compensation() -> Bool {
-  await dialog.confirm(
-    "Let the neighbors down?",
-    detail: "{@let_down} of their pieces would be spoiled or left unfired, and you’d owe {dollars(-@totals.compensation)}.",
-    accept: "Go ahead and pay",
-    decline: "Keep packing",
-    is_destructive: true,
-  )
 }
 
 pub view ForecastPanel() {
@@ -49,14 +49,17 @@ pub view ForecastPanel() {
       <progress max={wood} value={@totals.rent}></progress>
     </label>
     if @forecast.was_fired() {
-      <button class="primary" on.click={end_week()}>
+      <button class="primary" on.click={ask_or_end_week()}>
         <Icon name={icons.flame}/>
         "Fire {@totals.pots.with_noun("pot", "pots")}"
       </button>
     } else {
-      <button on.click={end_week()}>"Let the week pass"</button>
+      <button on.click={ask_or_end_week()}>"Let the week pass"</button>
     }
   </section>
+  if @asked_about is some(seen) {
+    <FireQuestion warning={Warning(seen)} on.answer={answer(value)}/>
+  }
 }
 
 // The grades across all the shelves, since a tall pot can cool the ones that aren't in view.

@@ -24,7 +24,14 @@ test "the player is asked before a firing that would let a neighbor down" {
   expect tab.texts(css(".cover")) == ["Rent covers $18 of the $150 wood"]
 
   tab.click("Fire 2 pots")
-  expect tab.is_visible("2 of their pieces would be spoiled or left unfired, and you’d owe $70.")
+  expect tab.texts(css(".question :is(h2, li, dl div)")) == [
+    "Let the neighbors down?",
+    "Inés: 1 celadon bowl on shelf 1 would spoil $35",
+    "Inés: 1 celadon bowl on the bench due this week $35",
+    "Inés: 1 celadon bowl on shelf 1 at risk $35",
+    "Owed if the forecast holds $70",
+    "At risk if the fire drifts $35 more",
+  ]
   tab.click("Keep packing")
   expect tab.texts(css("#week, #cash")) == ["1", "$120"]
   tab.click("Fire 2 pots")
