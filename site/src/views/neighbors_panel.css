@@ -20,4 +20,5 @@ h3 { font-size: 1rem }
 
 .promise { border-color: transparent; background: var(--well) }
 .progress { padding-block: 0.335rem; color: var(--primary-text); font-weight: 700 }
+.progress span { white-space: nowrap }
 .done { color: var(--gain) }

@@ -39,8 +39,8 @@ view Promise(pile: Pile) {
     <Deal pot={pile.pot} count={pile.ids.size} terms={terms}/>
     <p class="progress" class.done={packed.count(safety => safety == :safe) == pile.ids.size}>
       "Agreed: {packed.size} of {pile.ids.size} in the kiln"
-      if spoiled > 0 { ", {spoiled} would spoil" }
-      if at_risk > 0 { ", {at_risk} at risk" }
+      if spoiled > 0 { ", " <span>"{spoiled} would spoil"</span> }
+      if at_risk > 0 { ", " <span>"{at_risk} at risk"</span> }
     </p>
   </li>
 }
