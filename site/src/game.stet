@@ -1,9 +1,11 @@
 // The game in progress, which is saved after every move and shared by every tab.
 import storage
 import extra/undo { History }
+import ./rules/equipment { Upgrade }
 import ./rules/moves { Move, make_move_as_seen }
 import ./rules/saves { read_save }
 import ./rules/studio { Studio }
+import ./rules/warnings { Harm }
 
 live save =
   storage.slot("one-full-kiln", Studio(), from_text: read_save, on.outside_change: @history.clear())
@@ -22,6 +24,14 @@ pub fn play(move: Move) -> ignorable Bool {
   is_made = @save.change(it => make_move_as_seen(edit it, seen, move))
   if @studio != before { @history.record(before) }
   is_made
+}
+
+// A purchase goes ahead even if another tab has changed the game, so its harm is to the newest one.
+pub fn buy(upgrade: Upgrade) -> Harm {
+  @save.read_again()
+  before = copy @studio
+  play(:upgrade(upgrade))
+  Harm(before, @studio)
 }
 
 pub fn step_back() {

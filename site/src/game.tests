@@ -1,6 +1,7 @@
 import json
 import test_tabs { BrowserTab, css, open_tab }
 import ./player { advice, go_to, open_with_cash, pack, pile, shelves, show_shelf, studio_with_cash }
+import ./rules/kiln { Spot }
 
 with test_tabs
 
@@ -105,6 +106,16 @@ test "its apprentice waits to be asked again, and doesn't blame the kiln" {
   expect tab.is_visible("Let the week pass") and tab.count(css(".toast")) == 0
   tab.click("Apprentice, pack these")
   expect tab.is_visible("Fire 6 pots")
+}
+
+test "its upgrade counts the harm to pots that another tab packed" {
+  tab = open_with_cash(280)
+  go_to(tab, "Upgrades")
+  var elsewhere = studio_with_cash(280)
+  elsewhere.place(1, Spot { shelf: 0, x: 385, y: 55 })
+  save_unheard(tab, elsewhere)
+  tab.click("Buy for $280")
+  expect tab.has_text(css(".toast"), "made 1 packed pot less safe")
 }
 
 fn open_with_a_move_to_redo() -> BrowserTab {

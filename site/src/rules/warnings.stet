@@ -57,3 +57,15 @@ pub fn Warning.lines(self) -> List<(Concern, Int)> {
     .map((concern, count) => (concern, count))
     .sorted_by(((it, _)) => (Int(it.trouble), it.shelf else 0))
 }
+
+// How many packed pots a change has made less safe, and how many of those are neighbors'.
+pub data Harm { pots: Int, neighbors: Int }
+
+pub fn Harm.new(before: Studio, after: Studio) -> Harm {
+  harmed = before.kiln.load.keys().filter(
+    id => safety_of(before, id) is some(was)
+      and safety_of(after, id) is some(now)
+      and Int(now) > Int(was)
+  )
+  Harm { pots: harmed.size, neighbors: harmed.count(id => before.ledger.loans.has(id)) }
+}

@@ -80,3 +80,29 @@ test "pieces that differ only in their rent and their week share a line" {
   edited = start + `"fee":15,"compensation":30,"due":1` + (rest else panic("Tomo has no terms."))
   expect Warning(json.decode<Studio>(edited)).counts.values() == [2]
 }
+
+fn spoiled_at(studio: Studio, drifts: [Int]) -> List<Int> {
+  lines = drifts.flat_map(drift => studio.report_at(drift).lines)
+  lines.filter(line => line.fired?.grade() is some(:second | :waster)).map(line => line.id)
+}
+
+test "an upgrade harms the pots that it newly spoils, or that a drift newly could" (
+  equipment: Equipment,
+  seed: Int,
+) {
+  before = careless_studio(equipment, seed)
+  for upgrade in before.upgrades() {
+    var after = copy before, harmed = Set<Int>()
+    after.upgrade(upgrade)
+    (wide, narrow) = (before.burner.drift, after.burner.drift)
+    for (was, now) in [
+      (spoiled_at(before, [0]), spoiled_at(after, [0])),
+      (spoiled_at(before, [-wide, wide]), spoiled_at(after, [-narrow, narrow])),
+    ] {
+      for id in now.filter(it => not was.has(it)) { harmed.add(id) }
+    }
+
+    neighbors = before.ledger.loans.count((id, _) => harmed.has(id))
+    expect Harm(before, after) == Harm { pots: harmed.size, neighbors }
+  }
+}

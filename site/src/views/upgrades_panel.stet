@@ -1,7 +1,40 @@
 import icons { Icon }
+import widgets/toasts
 import ../game
+import ../hand
 import ../rules/equipment { Upgrade }
+import ../rules/warnings { Harm }
 import ../words { centimeters, dollars }
+
+action buy(upgrade: Upgrade) {
+  restart if running
+
+  harm = game.buy(upgrade)
+  if harm.pots == 0 { return }
+
+  // After any other change, Undo would take that back instead, so the message goes.
+  bought = copy game.studio
+  wants_undo = await race(
+    () => await toasts.show_with_button(harm_text(harm), "Take it back", kind: :warning),
+    () => {
+      await until game.studio != bought
+      false
+    },
+  )
+  if wants_undo { hand.undo() }
+}
+
+fn harm_text(harm: Harm) -> Text {
+  whose: Text = match (harm.pots, harm.neighbors) {
+    (1, 0) => "It isn’t a neighbor’s."
+    (1, _) => "It’s a neighbor’s."
+    (_, 0) => "None is a neighbor’s."
+    else => harm.neighbors.with_noun("is a neighbor’s.", "are neighbors’.")
+  }
+
+  pots = harm.pots.with_noun("packed pot", "packed pots")
+  "That upgrade made {pots} less safe. {whose} Undo takes the purchase back."
+}
 
 pub view UpgradesPanel() {
   live upgrades = game.studio.upgrades()
@@ -15,7 +48,7 @@ pub view UpgradesPanel() {
           <h3>{upgrade.label()}</h3>
           <p>{benefit(upgrade)}</p>
         </div>
-        <button class="small" disabled={cash < price} on.click={game.play(:upgrade(upgrade))}>
+        <button class="small" disabled={cash < price} on.click={buy(upgrade)}>
           if cash < price {
             "{dollars(price)}, with {dollars(price - cash)} to go"
           } else {
