@@ -1,7 +1,7 @@
 // The apprentice packs what's left on the bench. They start with the pieces that are due, then fill
 // one shelf at a time, and leave out any pot that they can't stand somewhere safe.
 import ./heat { HeatMap, forecast }
-import ./kiln { Kiln, Placed, Spot, lifts_only_shelves_above }
+import ./kiln { Kiln, Placed, Spot, ignores_shelves_above, lifts_only_shelves_above }
 import ./outlook { Outlook }
 import ./pots { Pot }
 import ./studio { Studio }
@@ -14,14 +14,16 @@ spec fn is_safe(studio: Studio, pot: Pot, spot: Spot) -> Bool {
   (heat - pot.glaze.ideal).abs() + studio.burner.drift <= 2 * pot.glaze.leeway
 }
 
-// Whether each pot that was in the kiln is still in its place, and will get the same heat there.
-spec fn has_disturbed_nothing(studio: Studio, before: Kiln) -> Bool {
+// Whether a pot that was in the kiln is still in its place, and will get the same heat there.
+spec fn is_undisturbed(studio: Studio, before: Kiln, id: Int, placed: Placed) -> Bool {
   (burner, draft) = (studio.burner, studio.week.draft)
-  every id, placed in before.load {
-    studio.kiln.load.get(id) == placed
-      and forecast(studio.kiln, burner, draft, placed.spot)
-        == forecast(before, burner, draft, placed.spot)
-  }
+  studio.kiln.load.get(id) == placed
+    and forecast(studio.kiln, burner, draft, placed.spot)
+      == forecast(before, burner, draft, placed.spot)
+}
+
+spec fn has_disturbed_nothing(studio: Studio, before: Kiln) -> Bool {
+  every id, placed in before.load { is_undisturbed(studio, before, id, placed) }
 }
 
 // Whether each pot that has been put in since `before` is safe, with the kiln as it now stands.
@@ -31,26 +33,40 @@ spec fn has_added_safely(studio: Studio, before: Kiln) -> Bool {
   }
 }
 
+spec fn holds_all_of(kiln: Kiln, other: Kiln) -> Bool {
+  every id, _ in other.load { kiln.load.has(id) }
+}
+
 pub fn pack_the_rest(edit studio: Studio) {
   spec before = old studio.kiln
   claim has_disturbed_nothing(studio, before)
   claim has_added_safely(studio, before)
+  claim studio.is_repacking_of(old studio)
+
+  // No due piece that found a place loses it to the pots that are packed afterward.
+  spec due_alone = with_due_packed(old studio).kiln
+  claim holds_all_of(studio.kiln, due_alone)
 
   begun = copy studio.kiln
-  pack_only(edit studio, studio.pots.keys().filter(id => studio.is_due(id)), 0)
+  studio = with_due_packed(studio)
   for shelf in 0..studio.kiln.shelving.count {
     invariant has_disturbed_nothing(studio, before) and has_added_safely(studio, before)
+    invariant studio.is_repacking_of(old studio) and holds_all_of(studio.kiln, due_alone)
 
     // Repacking is slow, so once a pot has been turned away, those just like it aren't tried.
     var turned_away = Set<Pot>()
     for (id, pot) in waiting(studio) {
       invariant has_disturbed_nothing(studio, before) and has_added_safely(studio, before)
+      invariant studio.is_repacking_of(old studio) and holds_all_of(studio.kiln, due_alone)
 
       if turned_away.has(pot) { continue }
-      if would_lift_pots(studio.kiln, shelf, pot) and not has_pots_above(begun, shelf) {
-        pack_beneath(edit studio, id, pot, shelf)
+      if would_lift_pots(studio.kiln, shelf, pot) {
+        pack_beneath(edit studio, begun, id, pot, shelf)
       } else {
+        spec earlier = studio
         pack_one(edit studio, id, pot, shelf)
+        proof safe_steps_add_up(before, earlier, studio)
+        prove holds_all_of(studio.kiln, due_alone)
       }
 
       if not studio.kiln.load.has(id) { turned_away.add(pot) }
@@ -58,10 +74,24 @@ pub fn pack_the_rest(edit studio: Studio) {
   }
 }
 
+fn with_due_packed(studio: Studio) -> Studio {
+  var packed = copy studio
+  pack_only(edit packed, studio.pots.keys().filter(id => studio.is_due(id)), 0)
+  packed
+}
+
 // Packs these pots as if there were no others on the bench, from the shelf `lowest` upward.
 fn pack_only(edit studio: Studio, ids: [Int], lowest: Int) {
+  spec before = old studio.kiln
+  claim has_disturbed_nothing(studio, before) and has_added_safely(studio, before)
+  claim studio.is_repacking_of(old studio)
+
   for shelf in lowest..studio.kiln.shelving.count {
+    invariant has_disturbed_nothing(studio, before) and has_added_safely(studio, before)
+
     for (id, pot) in waiting(studio) {
+      invariant has_disturbed_nothing(studio, before) and has_added_safely(studio, before)
+
       if ids.has(id) { pack_one(edit studio, id, pot, shelf) }
     }
   }
@@ -69,15 +99,56 @@ fn pack_only(edit studio: Studio, ids: [Int], lowest: Int) {
 
 // Makes headroom for a pot by unpacking the shelves above it, and packing them again at their new
 // height. Otherwise one due piece on a high shelf would shut every shelf below it. If any of those
-// pots can't go back, nothing changes.
-fn pack_beneath(edit studio: Studio, id: Int, pot: Pot, shelf: Int) {
-  lifted = studio.kiln.load.filter((_, placed) => placed.spot.shelf > shelf).keys()
+// pots can't go back, or are in the kiln as the player had `begun` it, nothing changes.
+fn pack_beneath(edit studio: Studio, begun: Kiln, id: Int, pot: Pot, shelf: Int) {
+  require studio.pots.get(id) == pot and not studio.kiln.load.has(id)
+  proved require has_disturbed_nothing(studio, begun) and has_added_safely(studio, begun)
+  claim has_disturbed_nothing(studio, begun) and has_added_safely(studio, begun)
+  claim studio.is_repacking_of(old studio) and holds_all_of(studio.kiln, old studio.kiln)
+
+  if has_pots_above(begun, shelf) { return }
   var trial = copy studio
-  for other in lifted { trial.take_out(other) }
+  lifted = unpack_above(edit trial, shelf)
+  prove has_disturbed_nothing(trial, begun) and has_added_safely(trial, begun)
   pack_one(edit trial, id, pot, shelf)
+  prove has_disturbed_nothing(trial, begun) and has_added_safely(trial, begun)
   if not trial.kiln.load.has(id) { return }
   pack_only(edit trial, lifted, shelf + 1)
+  prove every other, placed in (old studio).kiln.load {
+    placed.spot.shelf > shelf or trial.kiln.load.get(other) == placed
+  }
+
   if lifted.all(other => trial.kiln.load.has(other)) { studio = trial }
+}
+
+// Returns the pots that were taken out.
+fn unpack_above(edit studio: Studio, shelf: Int) -> List<Int> {
+  spec before = old studio.kiln
+  claim studio.is_repacking_of(old studio)
+  claim every id, placed in before.load {
+    if placed.spot.shelf > shelf {
+      result.has(id)
+    } else {
+      is_undisturbed(studio, before, id, placed)
+    }
+  }
+
+  claim every id, placed in studio.kiln.load {
+    before.load.get(id) == placed and placed.spot.shelf <= shelf
+  }
+
+  lifted = studio.kiln.load.filter((_, placed) => placed.spot.shelf > shelf).keys()
+  for at, id in lifted {
+    invariant every other: Int {
+      studio.kiln.load.get(other)
+        == if lifted[..at].has(other) { none } else { before.load.get(other) }
+    }
+
+    studio.take_out(id)
+  }
+
+  proof ignores_shelves_above(before, studio.kiln, shelf)
+  lifted
 }
 
 // Stands a pot from the bench on this shelf, if there's a safe place for it.
@@ -141,4 +212,12 @@ fn safe_spot(studio: Studio, id: Int, pot: Pot, shelf: Int) -> Spot? {
   }
 
   fine
+}
+
+// A pot that was packed safely stays safe through a later step that disturbs nothing.
+proof fn safe_steps_add_up(before: Kiln, earlier: Studio, later: Studio) {
+  require has_disturbed_nothing(earlier, before) and has_added_safely(earlier, before)
+  require has_disturbed_nothing(later, earlier.kiln) and has_added_safely(later, earlier.kiln)
+  require later.is_repacking_of(earlier)
+  claim has_disturbed_nothing(later, before) and has_added_safely(later, before)
 }

@@ -229,6 +229,20 @@ pub proof fn lifts_only_shelves_above(before: Kiln, after: Kiln, id: Int, placed
   prove every shelf in 0..highest { before.headroom(shelf) == after.headroom(shelf) }
 }
 
+// The pots above the shelf `top` make no difference to its height, or to any below it.
+pub proof fn ignores_shelves_above(a: Kiln, b: Kiln, top: Int) {
+  require a.shelving == b.shelving
+  require every id, placed in a.load { placed.spot.shelf > top or b.load.get(id) == placed }
+  require every id, placed in b.load { placed.spot.shelf > top or a.load.get(id) == placed }
+  claim every shelf in 0..=min(top, a.shelving.count) {
+    a.elevation(shelf) == b.elevation(shelf)
+  } by {
+    same_stack(a, b, shelf)
+  }
+
+  prove every shelf in 0..top { a.headroom(shelf) == b.headroom(shelf) }
+}
+
 // The shelves stand in order, between the floor and the roof.
 pub proof fn shelves_are_in_order(kiln: Kiln, low: Int, high: Int) {
   require 0 <= low <= high < kiln.shelving.count

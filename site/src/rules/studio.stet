@@ -122,6 +122,11 @@ pub spec fn Studio.keeps_pieces_of(self, before: Studio) -> Bool {
   }) and (every id, loan in before.ledger.loans { @ledger.loans.get(id) == loan })
 }
 
+// Whether nothing but the kiln has changed.
+pub spec fn Studio.is_repacking_of(self, before: Studio) -> Bool {
+  identical(self, Studio { ..before, kiln: @kiln })
+}
+
 fn Studio.pay(edit self, price: Int) {
   claim succeeds == (old @cash() >= price)
   claim if fails { identical(self, old self) } else { @cash() == old @cash() - price }
