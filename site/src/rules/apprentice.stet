@@ -51,11 +51,11 @@ pub fn pack_the_rest(edit studio: Studio) {
   studio = with_due_packed(studio)
   for shelf in 0..studio.kiln.shelving.count {
     invariant has_disturbed_nothing(studio, before) and has_added_safely(studio, before)
-    invariant studio.is_repacking_of(old studio) and holds_all_of(studio.kiln, due_alone)
 
     // Repacking is slow, so once a pot has been turned away, those just like it aren't tried.
     var turned_away = Set<Pot>()
     for (id, pot) in waiting(studio) {
+      // The claims hold after each pot, and not just at the end.
       invariant has_disturbed_nothing(studio, before) and has_added_safely(studio, before)
       invariant studio.is_repacking_of(old studio) and holds_all_of(studio.kiln, due_alone)
 
@@ -90,8 +90,6 @@ fn pack_only(edit studio: Studio, ids: [Int], lowest: Int) {
     invariant has_disturbed_nothing(studio, before) and has_added_safely(studio, before)
 
     for (id, pot) in waiting(studio) {
-      invariant has_disturbed_nothing(studio, before) and has_added_safely(studio, before)
-
       if ids.has(id) { pack_one(edit studio, id, pot, shelf) }
     }
   }

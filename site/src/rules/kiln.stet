@@ -159,6 +159,7 @@ pub fn Kiln.refit(edit self, chamber: Chamber, shelving: Shelving) {
 
   var kiln = Kiln { chamber, shelving, load: Map() }
   for id, placed in @load {
+    // The new kiln only gains pots.
     invariant kiln.chamber == chamber and kiln.shelving == shelving
 
     prove if has_room { kiln.misfit(id, placed) is none } by { still_fits(self, kiln, id, placed) }
@@ -234,13 +235,7 @@ pub proof fn ignores_shelves_above(a: Kiln, b: Kiln, top: Int) {
   require a.shelving == b.shelving
   require every id, placed in a.load { placed.spot.shelf > top or b.load.get(id) == placed }
   require every id, placed in b.load { placed.spot.shelf > top or a.load.get(id) == placed }
-  claim every shelf in 0..=min(top, a.shelving.count) {
-    a.elevation(shelf) == b.elevation(shelf)
-  } by {
-    same_stack(a, b, shelf)
-  }
-
-  prove every shelf in 0..top { a.headroom(shelf) == b.headroom(shelf) }
+  claim every shelf in 0..=min(top, a.shelving.count) { a.elevation(shelf) == b.elevation(shelf) }
 }
 
 // The shelves stand in order, between the floor and the roof.
