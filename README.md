@@ -76,7 +76,7 @@ firing.stet, apprentice.stet).
   drift, and the pots that were there keep their places and their heat. A later move, such as an
   upgrade, can still change that heat.
 - Only tested: how the heat varies across a shelf, which is compared with a plain model for every
-  kiln, shelving and burner. Also that the apprentice packs anything, and what they choose.
+  kiln, shelving and burner. Also that the apprentice packs anything.
 
 **Every neighbor's piece is returned or compensated at the agreed price, exactly once**
 (ledger.stet, report.stet, studio.stet, moves.stet).
@@ -97,6 +97,18 @@ firing.stet, apprentice.stet).
 - Proved: a pot can be thrown just when there's clay, glaze and time for it, and it uses them up.
 - Only tested: the market's prices, which pots go at half price, the count of good pots, and that
   each move calls the right rule.
+
+**No compensation comes by surprise** (warnings.stet, apprentice.stet).
+- Proved: each piece that's compensated when a week ends was in that week's warning, with its owner,
+  kind, shelf and price. No more is paid than the warning's two sums.
+- Proved: the warning counts just the neighbors' pieces that are spoiled, at risk, or due and on the
+  bench, each under its own trouble. One sum has those at risk, and the other has the rest.
+- Proved: no due piece that the apprentice packs in their first round ends up out of the kiln.
+- Only tested: that this round packs all that they would if the due pieces were alone on the bench,
+  and that over many loads it costs less than one pot in fifty. A single load can lose more.
+- Only tested: that the page asks before it ends the week, that a yes covers only the game that it
+  was asked about, and that the question hides the real drift. So are the counts in a promise and in
+  the messages.
 
 **Undo and Redo never bring back a week that's been settled** (site/src/game.stet). This is only
 tested: in one tab, in two, in one that missed another's save, and with the storage full.
@@ -122,4 +134,6 @@ does.
 
 It uses the look, icons, tabs, dialog, toasts, tooltips, shortcuts, extra/data_table, extra/undo, and
 extra/sortable's `dragging`. It leaves out `Sortable` itself, which orders a list, since a pot is
-dropped at a point. It also leaves out menus, since the four tools fit in the header.
+dropped at a point. It also leaves out menus, since the four tools fit in the header. The
+question before a firing is a plain list and not a data_table, since it has nothing to sort or
+filter, and a card for each line would crowd a phone.
