@@ -17,6 +17,8 @@ fn fire_a_mixed_load() -> BrowserTab {
   pack(tab, "Honey mug", [(110, 75)])
   expect tab.texts(css("#forecast dd")) == ["$18", "$32", "−$150", "−$100"]
   tab.click("Fire 4 pots")
+  expect tab.texts(css(".question li")) == ["Tomo: 1 tenmoku mug on shelf 1 at risk $30"]
+  tab.click("Fire anyway")
   tab
 }
 
