@@ -14,8 +14,8 @@ It's written in Stet, whose pages are experimental. It has only been tried in Ch
 Each week:
 
 1. **Throw.** Buy clay and glazes, and make what the market wants. Extras sell at half price.
-2. **Rent.** Take in the neighbors' pieces. One that comes out fine or better goes back to its
-   owner, who pays the rent. If it's spoiled, or isn't fired by its week, you pay them instead.
+2. **Rent.** Take in some or all of a neighbor's pieces. One that comes out fine or better goes back
+   to its owner, who pays the rent. If it's spoiled, or isn't fired by its week, you pay them instead.
 3. **Pack.** Click or drag pots from the bench to a shelf. The band where the glaze does best lights
    up, and the pot slides into the nearest gap. The tallest pot sets a shelf's height, and lifts the
    shelves above it into cooler air. The keys are under "How to play".
@@ -27,6 +27,36 @@ Each week:
 Wood and compensation can put you in debt, which stops you from buying but never ends the game.
 Undo goes back as far as the start of the week. An agreement binds when its week ends, and until
 then Undo takes it back for free. The game is saved in the browser after each move.
+
+### The neighbors remember
+
+Each of the six has a trust from 0 to 10, which starts at 5. They're *wary* at 0 to 2, *friendly* at
+3 to 7, and *loyal* at 8 to 10. When a week ends, fired or not, the first of these that fits each
+neighbor applies. It goes by the pieces that were settled in that week, and their real grades.
+
+1. Any piece of theirs was compensated: down 3, however many.
+2. Some were returned, and all of those were prizes: up 2.
+3. Some were returned: up 1 if their trust is below 7, and otherwise no change.
+4. They're wary: up 1.
+5. They're loyal, and you hold no piece of theirs: down 1.
+6. Otherwise, no change.
+
+Trust stops at 0 and at 10, and changes at no other time. It never alters terms that you've agreed
+to. The next week's offers go by the new trust, and week 1's are always the same.
+
+- **A wary neighbor** makes no offer. Pieces of theirs that you hold are still settled as agreed.
+- **Friendly neighbors** are drawn to call: three for the backyard kiln, four for the brick arch and
+  five for the hill kiln, or all of them if there are fewer. Their pieces are due this week or next.
+- **Every loyal neighbor** calls besides, with pieces that are due next week or the week after.
+- **A fee** moves by 10% for each point above or below 5, to the nearest dollar, with halves going
+  up. Trust changes neither the compensation nor the number of pieces.
+- **Part of an offer** can be taken, from one piece to all. The rest stay on offer, on the same terms,
+  until the week ends, and you owe nothing for them. If you take more, they join the same promise.
+  Each taking is one step of Undo.
+- **Neighbors** lists all six below the offers and promises, each with their trust, its word and what
+  it does to their fees. If it would change were the week to end as forecast, the new figure is there
+  too. A week's report lists each trust that changed: from what, to what, and why.
+- **A save from before trust** loads with everyone at 5, and no change of trust in its last report.
 
 ### No compensation by surprise
 
