@@ -19,7 +19,7 @@ test "an offer shows its terms, and accepting it brings the pieces to the bench"
   expect tab.is_visible("Agreed: 1 of 4 in the kiln")
   expect tab.is_visible("Tomo’s tenmoku mug, 3 on the bench")
   go_to(tab, "Wheel")
-  expect tab.is_visible("6 of 6 wanted")
+  expect tab.texts(css(".form"))[0] == "Mug You have 6 Market takes 6"
 }
 
 test "a double click doesn't also accept the offer that moves up under the pointer" {

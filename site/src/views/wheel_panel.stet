@@ -42,7 +42,8 @@ view FormChoice(form: Form) {
   >
     <span class="picture"><Portrait pot={Pot { ..@chosen, form }}/></span>
     <span>{form.label}</span>
-    <small class.glut={made > buyers}>"{made} of {buyers} wanted"</small>
+    <small class.glut={made > buyers}>"You have {made}"</small>
+    <small>"Market takes {buyers}"</small>
   </button>
 }
 

@@ -7,7 +7,11 @@ test "throwing uses up supplies, and puts the pots on the bench" {
   for _ in 0..3 { tab.click("Throw one cobalt bowl") }
   expect tab.texts(css(".supplies strong")) == ["4 kg", "2 coats", "11 hours"]
   expect tab.is_visible("Cobalt bowl, 3 on the bench")
-  expect tab.texts(css(".form small"))[..3] == ["6 of 6 wanted", "3 of 8 wanted", "0 of 3 wanted"]
+  expect tab.texts(css(".form"))[..3] == [
+    "Mug You have 6 Market takes 6",
+    "Bowl You have 3 Market takes 8",
+    "Plate You have 0 Market takes 3",
+  ]
 }
 
 test "the price includes this week's craze" {
