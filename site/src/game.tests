@@ -88,7 +88,7 @@ test "nor pack another pot in place of the one in its hand" {
   tab.click("Throw one cobalt bowl")
   tab.press_in(pile("Cobalt bowl"), "enter")
   var elsewhere = Studio()
-  elsewhere.accept(:wren)
+  elsewhere.accept(:wren, 1)
   save_unheard(tab, elsewhere)
   tab.press("enter")
   expect shelves(tab)[0] == "empty" and advice(tab).starts_with("Wren’s oxblood vase")

@@ -13,7 +13,7 @@ test "the apprentice finds good heat for the first six mugs" {
 test "in any week, nothing that the apprentice packs is spoiled" (seed: Int) {
   var studio = Studio()
   studio.end_week(seed)
-  for offer in copy studio.week.offers { studio.accept(offer.terms.owner) }
+  for offer in copy studio.week.offers { studio.accept(offer.terms.owner, offer.count) }
   pack_the_rest(edit studio)
   studio.end_week(seed)
   expect studio.books[1].good_pots == studio.books[1].pots > 0
@@ -23,7 +23,7 @@ test "in any week, nothing that the apprentice packs is spoiled" (seed: Int) {
 pub fn busy_studio(equipment: Equipment, pots: [Pot], seed: Int) -> Studio {
   var studio = studio_with(equipment, 9000)
   studio.end_week(seed)
-  for offer in copy studio.week.offers { studio.accept(offer.terms.owner) }
+  for offer in copy studio.week.offers { studio.accept(offer.terms.owner, offer.count) }
   for pot in pots {
     if studio.hours_left() < pot.form.hours { break }
     studio.buy_clay()
@@ -83,7 +83,7 @@ test "the apprentice neither moves the player's pots nor lifts them" {
 
 test "the apprentice packs the neighbors' pieces first, and looks for prize heat" {
   var studio = Studio()
-  studio.accept(:ines)
+  studio.accept(:ines, 3)
   pack_the_rest(edit studio)
   expect studio.kiln.load.keys()[0] == 7
   expect studio.report_at(0).lines.first_where(line => line.id == 7)?.fired?.grade() is some(:prize)

@@ -11,7 +11,7 @@ pub type Move =
   | buy_glaze(Glaze)
   | upgrade(Upgrade)
   | throw(Pot)
-  | accept(Neighbor)
+  | accept(owner: Neighbor, count: Int)
   | place(id: Int, spot: Spot)
   | take_out(id: Int)
   | unpack
@@ -49,7 +49,9 @@ pub fn make_move_as_seen(edit studio: Studio, seen: Studio, move: Move) -> Bool 
   // The player is only ever bound to a piece and to terms that they were shown.
   claim every id, loan in studio.ledger.loans {
     before.ledger.loans.has(id) or any offer in seen.week.offers {
-      move == :accept(offer.terms.owner)
+      move is :accept(owner, count)
+        and owner == offer.terms.owner
+        and count <= offer.count
         and loan.terms == offer.terms
         and studio.pots.get(id) == offer.pot
     }
@@ -77,7 +79,7 @@ fn apply(edit studio: Studio, move: Move) {
     :buy_glaze(glaze) => studio.buy_glaze(glaze)
     :upgrade(upgrade) => studio.upgrade(upgrade)
     :throw(pot) => studio.throw(pot)
-    :accept(owner) => studio.accept(owner)
+    :accept(owner, count) => studio.accept(owner, count)
     :place(id, spot) => studio.place(id, spot)
     :take_out(id) => studio.take_out(id)
     :unpack => studio.unpack()

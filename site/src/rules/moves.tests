@@ -4,11 +4,13 @@ import ./ledger { Terms }
 import ./pots { Form }
 import ./saves { read_save }
 import ./studio { Equipment, studio_with }
+import ./week { Offer }
 
 type Small = Int where 0 <= it <= 20
 
 type Step =
   | rent(Neighbor)
+  | rent_some(owner: Neighbor, count: Small)
   | throw(Form)
   | buy_and_throw(Pot)
   | upgrade(pick: Small)
@@ -18,10 +20,15 @@ type Step =
   | unpack
   | end_week
 
+fn offer_from(studio: Studio, owner: Neighbor) -> Offer? {
+  studio.week.offers.first_where(offer => offer.terms.owner == owner)
+}
+
 fn as_moves(studio: Studio, step: Step) -> List<Move> {
   kiln = studio.kiln
   match step {
-    :rent(owner) => [:accept(owner)]
+    :rent(owner) => [:accept(owner, offer_from(studio, owner)?.count else 1)]
+    :rent_some(owner, count) => [:accept(owner, count % 5)]
     :throw(form) => [:throw(Pot { form, glaze: :cobalt })]
     :buy_and_throw(pot) => moves_to_make(studio, pot)
     :upgrade(pick) => [:upgrade(studio.upgrades().get(pick % 4) else return [])]
@@ -74,10 +81,10 @@ fn play_and_audit(take start: Studio, steps: List<Step>, seed: u32) {
       end_and_audit(edit studio, edit owed, seed + before.week.number)
     }
 
-    if step is :rent(owner)
-        and before.week.offers.first_where(it => it.terms.owner == owner) is some(offer) {
+    if as_moves(before, step) is [:accept(owner, count)]
+        and offer_from(before, owner) is some(offer) {
       brought = studio.pots.keys().filter(id => not before.pots.has(id))
-      expect brought.size == offer.count
+      expect brought.size == if count <= offer.count { count } else { 0 }
       for id in brought { owed[id] = offer.terms }
     }
 
@@ -137,7 +144,9 @@ pub fn play_steadily(edit studio: Studio) {
   }
 
   for offer in copy studio.week.offers {
-    if offer.pot.form.height <= 130 { keep_if_it_packs(edit studio, [:accept(offer.terms.owner)]) }
+    if offer.pot.form.height <= 130 {
+      keep_if_it_packs(edit studio, [:accept(offer.terms.owner, offer.count)])
+    }
   }
 
   for form in [Form.teapot, :bowl, :mug] {

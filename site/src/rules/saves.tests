@@ -15,7 +15,7 @@ test "a game that the first version saved can still be read" {
 // Whether a new game that has taken in Tomo's mugs can be read, once its text has been changed.
 fn is_read_with(before: Str, after: Str) -> Bool {
   var studio = Studio()
-  studio.accept(:tomo)
+  studio.accept(:tomo, 4)
   saved = json.encode(studio)
   expect saved.contains(before)
   read_save(saved.replace(before, after)) is not none
@@ -65,7 +65,7 @@ test "a saved game isn't read if its books skip or repeat a week" {
 
 test "nor if it shows a piece paid for twice, or both paid for and returned" {
   var studio = Studio()
-  studio.accept(:wren)
+  studio.accept(:wren, 1)
   studio.end_week(1)
   line = json.encode(studio.last_report).cut_text(`"lines":[`).1?.strip_suffix("]}")
     else panic("The report has no lines.")
@@ -95,7 +95,8 @@ fn busy_game() -> Text {
   studio.take_out(50)
   studio.end_week(1)
   studio.place(50, spot)
-  studio.accept(studio.week.offers[0].terms.owner)
+  offer = copy studio.week.offers[0]
+  studio.accept(offer.terms.owner, offer.count)
   json.encode(studio)
 }
 
@@ -111,7 +112,8 @@ test "whichever number has been changed, a game that's read can be played on" {
     var studio = read_save(saved) else continue
     _ = studio.last_report?.totals().profit()
     _ = studio.books.map(totals => totals.profit())
-    for move in moves + studio.week.offers.map(offer => Move.accept(offer.terms.owner)) {
+    for move in moves
+        + studio.week.offers.map(offer => Move.accept(offer.terms.owner, offer.count)) {
       _ = make_move(edit studio, move)
     }
 

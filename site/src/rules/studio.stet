@@ -10,7 +10,7 @@ import ./report {
   Report, Totals, market_lines, idle_wages, neighbor_lines, neighbors_total, owed, settlement,
   times_listed,
 }
-import ./week { Week }
+import ./week { Offer, Week }
 
 pub const bag_weight = 10
 pub const bag_price = 10
@@ -226,17 +226,16 @@ fn Studio.add_own(edit self, pot: Pot) {
   @next_id += 1
 }
 
-// Takes in all of a neighbor's pieces, on the terms that they offered.
-pub fn Studio.accept(edit self, owner: Neighbor) {
+// Takes in `count` of a neighbor's pieces, on the terms that they offered.
+pub fn Studio.accept(edit self, owner: Neighbor, count: Int) {
   spec offered = (old @week).offers.first_where(offer => offer.terms.owner == owner)
   spec before = old self
-  claim succeeds == (offered is not none)
+  claim succeeds == (offered is some(whole) and 1 <= count <= whole.count)
   claim if fails { identical(self, before) }
   claim @keeps_pieces_of(before) and @cash() == before.cash()
 
-  // As many pots arrive as were offered. Each has the offer's form and glaze, and a loan of its
-  // own.
-  claim @pots.size == before.pots.size + (offered?.count else 0)
+  // As many pots arrive as were taken. Each has the offer's form and glaze, and a loan of its own.
+  claim if succeeds { @pots.size == before.pots.size + count }
   claim every id, pot in @pots {
     before.pots.has(id) or (offered?.pot == pot and @ledger.loans.has(id))
   }
@@ -245,12 +244,25 @@ pub fn Studio.accept(edit self, owner: Neighbor) {
     before.ledger.loans.has(id) or (offered?.terms == loan.terms and loan.outcome == :held)
   }
 
-  // The offer can't be taken again, and the others still can.
-  claim @week.offers == before.week.offers.filter(offer => offer.terms.owner != owner)
+  // Just the rest of the pieces stay on offer, on the same terms, and no other offer changes.
+  claim if succeeds
+      and before.week.offers.find_where(it => it.terms.owner == owner) is some(index) {
+    was = before.week.offers
+    if count == was[index].count {
+      @week.offers == was[..index] + was[index + 1..]
+    } else {
+      @week.offers
+        == was[..index]
+          + [Offer { ..was[index], count: was[index].count - count }]
+          + was[index + 1..]
+    }
+  }
 
-  offer = copy @week.offers.first_where(offer => offer.terms.owner == owner) else fail Refusal.gone
-  @week.offers.retain(other => other.terms.owner != owner)
-  for taken in 0..offer.count {
+  at = @week.offers.find_where(offer => offer.terms.owner == owner) else fail Refusal.gone
+  offer = copy @week.offers[at]
+  if not (1 <= count <= offer.count) { fail Refusal.gone }
+  if count == offer.count { _ = @week.offers.remove(at) } else { @week.offers[at].count -= count }
+  for taken in 0..count {
     invariant @pots.size == before.pots.size + taken
     invariant @ledger.as_agreed() == before.ledger.as_agreed()
     invariant @next_id >= before.next_id

@@ -51,12 +51,33 @@ test "supplies can take the last dollar, but no more" {
 
 test "an offer brings all its pieces, once, and pays nothing yet" {
   var studio = Studio()
-  studio.accept(:ines)
-  expect studio.accept(:ines) fails Refusal.gone
+  studio.accept(:ines, 3)
+  expect studio.accept(:ines, 1) fails Refusal.gone
   expect studio.ledger.loans.keys() == [7, 8, 9] and studio.pots.size == 9
   expect studio.cash() == 120
   expect [7, 8, 9].all(id => studio.pots[id] == Pot { form: :bowl, glaze: :celadon })
   expect studio.week.offers.map(offer => offer.terms.owner) == [:tomo, :wren]
+}
+
+test "part of an offer leaves the rest in its place, on the same terms" {
+  var studio = Studio()
+  studio.accept(:tomo, 1)
+  offers = Week.first().offers
+  expect studio.week.offers == [offers[0], Offer { ..offers[1], count: 3 }, offers[2]]
+  expect studio.ledger.loans.keys() == [7] and studio.ledger.terms(7) == offers[1].terms
+
+  var at_once = Studio()
+  at_once.accept(:tomo, 4)
+  studio.accept(:tomo, 3)
+  expect studio == at_once
+}
+
+test "at least one piece has to be taken, and no more than are left" {
+  var studio = Studio()
+  studio.accept(:tomo, 1)
+  before = copy studio
+  expect studio.accept(:tomo, each(Int.min_value(), -1, 0, 4, Int.max_value())) fails Refusal.gone
+  expect studio == before
 }
 
 test "one mug burns as much wood as six" {
@@ -73,8 +94,8 @@ test "one mug burns as much wood as six" {
 
 test "a firing sells the studio's pots and settles the neighbors' pieces that are fired or due" {
   var studio = Studio()
-  studio.accept(:ines)
-  studio.accept(:tomo)
+  studio.accept(:ines, 3)
+  studio.accept(:tomo, 4)
   studio.place(1, Spot { shelf: 0, x: 385, y: 55 })
   studio.place(7, Spot { shelf: 0, x: 190, y: 200 })
   studio.place(8, Spot { shelf: 0, x: 100, y: 75 })
@@ -90,7 +111,7 @@ test "a firing sells the studio's pots and settles the neighbors' pieces that ar
 
 test "a week with no firing burns no wood and earns wages, but the neighbors won't wait" {
   var studio = Studio()
-  studio.accept(:tomo)
+  studio.accept(:tomo, 4)
   studio.throw(cobalt_jug)
   var cash = List<Int>()
   for _ in 0..3 {
@@ -112,7 +133,7 @@ test "upgrades come in order, and each is bought once" {
 
 test "the stock leaves out the neighbors' pieces, and the best firing outlasts a worse week" {
   var studio = Studio()
-  studio.accept(:tomo)
+  studio.accept(:tomo, 4)
   expect studio.stock_of(:mug) == 6
   studio.place(1, Spot { shelf: 0, x: 385, y: 55 })
   for seed in 0..2 { studio.end_week(seed) }

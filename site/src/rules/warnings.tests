@@ -9,7 +9,7 @@ import ./studio { Equipment }
 pub fn careless_studio(equipment: Equipment, seed: Int) -> Studio {
   var rng = random.new(seed), studio = busy_studio(equipment, [], seed)
   studio.end_week(rng.below(1_000_000))
-  for offer in copy studio.week.offers { studio.accept(offer.terms.owner) }
+  for offer in copy studio.week.offers { studio.accept(offer.terms.owner, offer.count) }
   for id in studio.pots.keys() {
     spot = Spot {
       shelf: rng.below(equipment.shelving.count),
@@ -73,7 +73,7 @@ test "a warning is the same whichever way the fire will really drift" (
 
 test "pieces that differ only in their rent and their week share a line" {
   var studio = Studio()
-  studio.accept(:tomo)
+  studio.accept(:tomo, 4)
   for (id, y) in [(7, 55), (8, 245)] { studio.place(id, Spot { shelf: 0, x: 385, y }) }
   saved = json.encode(studio)
   (start, rest) = saved.cut_text(`"fee":16,"compensation":30,"due":2`)

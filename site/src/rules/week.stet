@@ -14,7 +14,7 @@ pub data Market { craze: Glaze, wanted: Form, fame: Int }
 // The most that a neighbor brings is four small pots for each point of the largest kiln's fame.
 const most_pieces = 4 * Chamber.hill.fame
 
-// Some identical pieces, which are taken all together or not at all.
+// Some identical pieces, of which the studio may take any number.
 pub data Offer { pot: Pot, count: Int, terms: Terms }
 
 pub data Week { number: Int, draft: Draft, market: Market, offers: List<Offer> }

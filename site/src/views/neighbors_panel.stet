@@ -19,7 +19,7 @@ pub view NeighborsPanel() {
       owner = offer.terms.owner
       <li class="offer">
         <Deal pot={offer.pot} count={offer.count} terms={offer.terms}/>
-        <button class="small" on.click={game.play(:accept(owner))}>
+        <button class="small" on.click={game.play(:accept(owner, offer.count))}>
           "Rent to {owner.label} for {dollars(offer.count * offer.terms.fee)}"
         </button>
       </li>
