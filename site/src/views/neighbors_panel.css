@@ -18,6 +18,11 @@ h3 { font-size: 1rem }
 .picture { grid-row: span 2; display: flex; align-items: center; justify-content: center; font-size: 2.2rem }
 .picture :global(svg) { max-width: 100% }
 
+.offer .picture { grid-row: auto }
+.taking { grid-column: 1 / -1; display: flex; gap: 0.4rem }
+.taking select { width: auto; height: auto; min-height: 0; padding-block: 0 }
+.taking button { flex: 1 }
+
 .promise { border-color: transparent; background: var(--well) }
 .progress { padding-block: 0.335rem; color: var(--primary-text); font-weight: 700 }
 .progress span { white-space: nowrap }

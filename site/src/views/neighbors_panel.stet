@@ -4,6 +4,7 @@ import ../rules/bench { Pile, promises }
 import ../rules/ledger { Terms }
 import ../rules/pots { Pot }
 import ../rules/warnings { safety_of }
+import ../rules/week { Offer }
 import ../words { centimeters, dollars }
 import ./pottery { Portrait }
 
@@ -14,19 +15,40 @@ pub view NeighborsPanel() {
     "Return a piece fine or better, and its owner pays the rent. "
     "Spoil it or miss its week, and you pay them."
   </p>
-  <ul class="bare-list">
+
+  // When a button goes, its offer takes the focus, or the list does if the offer has gone too.
+  <ul class="bare-list" tabindex="-1">
     for offer in @offers key offer.terms.owner {
-      owner = offer.terms.owner
-      <li class="offer">
+      <li class="offer" tabindex="-1">
         <Deal pot={offer.pot} count={offer.count} terms={offer.terms}/>
-        <button class="small" on.click={game.play(:accept(owner, offer.count))}>
-          "Rent to {owner.label} for {dollars(offer.count * offer.terms.fee)}"
-        </button>
+        // The rest of an offer gets a new button, so that a double press doesn't take that too.
+        <Taking key={(game.studio.week.number, offer)} offer={offer}/>
       </li>
     }
     for pile in promises(game.studio) key (pile.pot, pile.terms) { <Promise pile={pile}/> }
   </ul>
   if @offers.is_empty() { <p class="muted note">"Nobody else is asking this week."</p> }
+}
+
+view Taking(offer: Offer) {
+  var count = offer.count
+
+  owner = offer.terms.owner
+
+  <div class="taking">
+    if offer.count > 1 {
+      <select aria-label="Pieces to take from {owner.label}" value={edit @count}>
+        for choice in 1..=offer.count {
+          <option value="{choice}">
+            {if choice == offer.count { "All {choice}" } else { "{choice} of {offer.count}" }}
+          </option>
+        }
+      </select>
+    }
+    <button class="small" on.click={game.play(:accept(owner, @count))}>
+      "Rent to {owner.label} for {dollars(@count * offer.terms.fee)}"
+    </button>
+  </div>
 }
 
 view Promise(pile: Pile) {

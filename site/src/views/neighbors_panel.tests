@@ -1,4 +1,4 @@
-import test_tabs { css, open_tab }
+import test_tabs { BrowserTab, css, open_blank_tab, open_tab }
 import ../player { advice, click_shelf, go_to, pack, pile, shelves, show_shelf }
 
 with test_tabs
@@ -72,4 +72,70 @@ test "a promise looks done only when all of its pieces are in the kiln and safe"
   expect tab.texts(css(".progress.done")) == ["Agreed: 1 of 1 in the kiln"]
   tab.click("Fire 1 pot")
   expect tab.is_visible("Open the kiln")
+}
+
+// What Inés has on offer, and what she's been promised.
+fn deals_with_ines(tab: BrowserTab) -> (List<Text>, List<Text>) {
+  (tab.texts(css(".offer h3", showing: "Inés")), tab.texts(css(".promise h3")))
+}
+
+test "part of an offer can be taken, more joins the same promise, and each taking is undone alone" {
+  tab = open_tab("/")
+  go_to(tab, "Neighbors")
+  expect tab.count(css(".offer select")) == 2
+  tab.type("Pieces to take from Inés", "2 of 3")
+  tab.click("Rent to Inés for $36")
+  expect deals_with_ines(tab) == (["Inés: 1 celadon bowl"], ["Inés: 2 celadon bowls"])
+  expect tab.has_text(css(".offer:first-child"), "$18 each, or you owe $35")
+  tab.click("Rent to Inés for $18")
+  expect deals_with_ines(tab) == ([], ["Inés: 3 celadon bowls"])
+  tab.click("Undo")
+  expect deals_with_ines(tab) == (["Inés: 1 celadon bowl"], ["Inés: 2 celadon bowls"])
+  tab.click("Undo")
+  expect tab.is_visible("Rent to Inés for $54")
+}
+
+test "a double click on part of an offer doesn't take the rest too" {
+  tab = open_tab("/")
+  go_to(tab, "Neighbors")
+  tab.type("Pieces to take from Inés", "1 of 3")
+  tab.point_at("Rent to Inés for $18", 20.0, 10.0)
+  tab.double_click("Rent to Inés for $18")
+  expect deals_with_ines(tab) == (["Inés: 2 celadon bowls"], ["Inés: 1 celadon bowl"])
+}
+
+test "nor does a second Enter, and the keys go on from the same offer" {
+  tab = open_tab("/")
+  go_to(tab, "Neighbors")
+  tab.focus("Pieces to take from Inés")
+  for key in ["up", "up", "tab", "enter", "enter"] { tab.press(key) }
+  expect deals_with_ines(tab) == (["Inés: 2 celadon bowls"], ["Inés: 1 celadon bowl"])
+  tab.press("tab")
+  expect tab.is_focused("Pieces to take from Inés")
+  tab.press("control+z")
+  expect deals_with_ines(tab) == (["Inés: 3 celadon bowls"], [])
+}
+
+test "part of an offer can be taken by touch" {
+  tab = open_blank_tab()
+  tab.add_touch_screen()
+  tab.resize(320, 568)
+  tab.visit("/")
+  go_to(tab, "Neighbors")
+  tab.type("Pieces to take from Inés", "2 of 3")
+  expect tab.bounding_box("Pieces to take from Inés").height >= 24.0
+  tab.tap("Rent to Inés for $36")
+  expect deals_with_ines(tab) == (["Inés: 1 celadon bowl"], ["Inés: 2 celadon bowls"])
+}
+
+test "a choice doesn't outlast the offer that it was made for" {
+  (first, second) = (open_tab("/"), open_tab("/"))
+  for tab in [first, second] {
+    go_to(tab, "Neighbors")
+    tab.type("Pieces to take from Tomo", "3 of 4")
+  }
+
+  second.click("Rent to Tomo for $48")
+  first.click("Rent to Tomo for $16")
+  expect first.texts(css(".promise h3")) == ["Tomo: 4 tenmoku mugs"]
 }
