@@ -86,6 +86,10 @@ pub fn Ledger.balance(self) -> Int {
 
 pub fn Ledger.terms(self, id: Int) -> Terms? { @loans.get(id)?.terms }
 
+pub fn Ledger.holds_piece_of(self, owner: Neighbor) -> Bool {
+  @loans.any((_, loan) => loan.outcome == :held and loan.terms.owner == owner)
+}
+
 // Whether this is a neighbor's piece that has to be settled when `week` ends.
 pub spec fn Ledger.falls_due(self, id: Int, week: Int, is_fired: Bool) -> Bool {
   @loans.get(id) is some(loan) and loan.outcome == :held and (is_fired or loan.terms.due <= week)

@@ -4,6 +4,7 @@ import ./firing { Fired }
 import ./kiln { Kiln }
 import ./ledger { Ledger, Loan, Neighbor, Terms }
 import ./pots { Form, Pot }
+import ./trust { TrustChange }
 import ./week { Market }
 
 // The game is won by a firing with this many fine or prize pots.
@@ -18,7 +19,14 @@ pub type Fate = sold | half_price | scrapped | returned(Neighbor) | compensated(
 pub data Line { key id: Int, pot: Pot, fired: Fired?, fate: Fate, amount: Int }
 
 // `kiln` is as it was fired, and is empty for a week that had no firing.
-pub data Report { week: Int, kiln: Kiln, drift: Int, lines: List<Line> }
+pub data Report {
+  week: Int,
+  kiln: Kiln,
+  drift: Int,
+  lines: List<Line>,
+  trust_changes: List<TrustChange> = [],
+}
+
 pub Report is Json
 
 // The figures that outlast a report. Costs are negative.

@@ -1,3 +1,4 @@
+import ./ledger { Neighbor }
 import ./moves { Move, make_move }
 import ./pots { Pot }
 import ./report { Report }
@@ -9,7 +10,30 @@ const saved_in_week_4: [u8] = embed "saved_in_week_4.json"
 test "a game that the first version saved can still be read" {
   studio = read_save(saved_in_week_4.utf8_lossy()) else panic("It was refused.")
   expect studio.week.number == 4 and studio.cash() == -50 + 54 + 80 + 142
-  expect json.encode(studio).bytes == saved_in_week_4.trim()
+  without_trust =
+    json.encode(studio).replace(`,"trust":{"levels":[]}`, "").replace(`,"trust_changes":[]`, "")
+  expect without_trust.bytes == saved_in_week_4.trim()
+}
+
+// The last version without trust saved this in week 2. Tomo's four mugs are on the bench, and Inés
+// has been paid for her three bowls.
+pub const saved_before_trust: [u8] = embed "saved_before_trust.json"
+
+test "a game from before trust has everyone at 5, whatever its last week did to them" {
+  studio = read_save(saved_before_trust.utf8_lossy()) else panic("It was refused.")
+  expect Neighbor.all.all(neighbor => studio.trust.of(neighbor) == 5)
+  expect studio.cash() == 55 and studio.last_report?.trust_changes.size == 0
+}
+
+test "a trust outside 0 to 10 is refused, even in the last report" {
+  var studio = Studio()
+  studio.accept(:ines, 3)
+  studio.end_week(1)
+  saved = json.encode(studio)
+  (field, was) = each((`["ines",`, 2), (`"from":`, 5), (`"to":`, 2))
+  trust = each(-1, 0, 10, 11)
+  expect saved.contains("{field}{was}")
+  expect (read_save(saved.replace("{field}{was}", "{field}{trust}")) is none) == (trust is -1 | 11)
 }
 
 // Whether a new game that has taken in Tomo's mugs can be read, once its text has been changed.

@@ -10,6 +10,7 @@ import ./report {
   Report, Totals, market_lines, idle_wages, neighbor_lines, neighbors_total, owed, settlement,
   times_listed,
 }
+import ./trust { Trusts }
 import ./week { Offer, Week }
 
 pub const bag_weight = 10
@@ -34,6 +35,7 @@ pub type Studio {
   pub readonly ledger: Ledger,
   pub readonly last_report: Report? = none,
   pub readonly books: List<Totals> = [],
+  pub readonly trust: Trusts = Trusts(),
 }
   // The kiln holds only the studio's pots, each at its true size.
   claim every id, placed in @kiln.load { @pots.get(id)?.form == placed.form }
@@ -325,7 +327,8 @@ pub fn Studio.report_at(self, drift: Int) -> Report {
   results = @results(drift)
   lines = market_lines(results, @ledger, @week.market)
     + neighbor_lines(@pots, results, @ledger, @week.number)
-  Report { week: @week.number, kiln: @kiln, drift, lines }
+  trust_changes = @trust.changes(lines, @ledger)
+  Report { week: @week.number, kiln: @kiln, drift, lines, trust_changes }
 }
 
 // Fires the kiln unless it's empty, settles up, and begins a week that's drawn from `seed`.
@@ -388,6 +391,7 @@ pub fn Studio.end_week(edit self, seed: Int) {
   @kiln.unload()
   @own_money += totals.sales + totals.wood + totals.wages
   @books.push(totals)
+  @trust.apply(report.trust_changes)
   @last_report = report
   @week = next_week
   @hours_used = 0

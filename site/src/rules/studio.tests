@@ -1,3 +1,5 @@
+import ./trust { Trust, trusts_at }
+
 const cobalt_jug = Pot { form: :jug, glaze: :cobalt }
 
 pub data Equipment { chamber: Chamber, shelving: Shelving, burner: Burner, crew: Crew }
@@ -10,6 +12,10 @@ pub fn studio_with(equipment: Equipment, cash: Int) -> Studio {
   for it in Burner.all[1..=Int(equipment.burner)] { studio.upgrade(:burner(it)) }
   for it in Crew.all[1..=Int(equipment.crew)] { studio.upgrade(:crew(it)) }
   Studio { ..studio, own_money: cash }
+}
+
+pub fn with_trust(studio: Studio, levels: [Trust]) -> Studio {
+  Studio { ..studio, trust: trusts_at(levels) }
 }
 
 // The studio as it would be with just these of its pots. None of its pieces may have been settled.

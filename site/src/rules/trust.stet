@@ -1,0 +1,72 @@
+// How far each neighbor trusts the studio, and how the end of a week changes that.
+import json { Json }
+import ./ledger { Ledger, Neighbor }
+import ./report { Line }
+
+pub const most_trust = 10
+
+pub type Trust = Int where 0 <= it <= most_trust
+
+pub const first_trust: Trust = 5
+
+// Only prizes take a neighbor's trust beyond this.
+const most_without_prizes = 7
+
+pub type Standing = wary | friendly | loyal
+
+pub table standing_at(trust: Trust) -> Standing {
+  0..=2 => :wary
+  3..=7 => :friendly
+  else  => :loyal
+}
+
+// A neighbor has no entry until their trust first changes.
+pub type Trusts { levels: Map<Neighbor, Trust> }
+pub Trusts is Json
+
+pub fn Trusts.new() -> Trusts { Trusts { levels: Map() } }
+
+pub fn Trusts.of(self, neighbor: Neighbor) -> Trust { @levels.get(neighbor) else first_trust }
+
+pub table Reason | step: Int {
+  compensated    | -3
+  all_prizes     | 2
+  returned       | 1
+  time_passed    | 1
+  neglected      | -1
+}
+
+pub data TrustChange { neighbor: Neighbor, from: Trust, to: Trust, reason: Reason }
+
+// The first rule that fits this neighbor, unless it's one that changes nothing.
+fn reason_for(neighbor: Neighbor, trust: Trust, lines: [Line], ledger: Ledger) -> Reason? {
+  if lines.any(line => line.fate == :compensated(neighbor)) { return :compensated }
+  if lines.any(line => line.fate == :returned(neighbor)) {
+    if lines.all(line => line.fate != :returned(neighbor) or line.fired?.grade() is some(:prize)) {
+      return :all_prizes
+    }
+
+    return if trust < most_without_prizes { :returned } else { none }
+  }
+
+  match standing_at(trust) {
+    :wary => :time_passed
+    :loyal if not ledger.holds_piece_of(neighbor) => :neglected
+    else => none
+  }
+}
+
+fn change_for(neighbor: Neighbor, from: Trust, lines: [Line], ledger: Ledger) -> TrustChange? {
+  reason = try reason_for(neighbor, from, lines, ledger)
+  to = (from + reason.step).clamp(0, most_trust)
+  if to == from { none } else { TrustChange { neighbor, from, to, reason } }
+}
+
+// What a week that ends with these lines does to the neighbors' trust.
+pub fn Trusts.changes(self, lines: [Line], ledger: Ledger) -> List<TrustChange> {
+  Neighbor.all.filter_map(neighbor => change_for(neighbor, @of(neighbor), lines, ledger))
+}
+
+pub fn Trusts.apply(edit self, changes: [TrustChange]) {
+  for change in changes { @levels[change.neighbor] = change.to }
+}
