@@ -39,3 +39,9 @@ pub fn pack(tab: BrowserTab, title: Str, points: [(Int, Int)]) {
 pub fn shelves(tab: BrowserTab) -> List<Text> { tab.texts(css(".shelf-tab small")) }
 
 pub fn advice(tab: BrowserTab) -> Text { tab.texts(css("#advice")).join("") }
+
+// Lets a week pass that brings no question, and closes its report.
+pub fn let_week_pass(tab: BrowserTab) {
+  tab.click("Let the week pass")
+  tab.click(css(".reckoning button"))
+}

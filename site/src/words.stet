@@ -15,6 +15,15 @@ pub fn pot_title(pot: Pot, terms: Terms?) -> Text {
   }
 }
 
+// When a piece has to be fired, as it's said in `week`.
+pub fn due_text(terms: Terms, week: Int) -> Text {
+  match terms.due - week {
+    0 => "this week"
+    1 => "by next week"
+    else => "by week {terms.due}"
+  }
+}
+
 pub fn centimeters(millimeters: Int) -> Text { "{millimeters / 10} cm" }
 
 // Such as "1290°, too hot: a second".

@@ -1,6 +1,7 @@
 // The record of every piece that a neighbor has ever left to be fired, and of how it was settled.
 import json { Json }
 import ./pots { Form, Glaze, Grade }
+import ./trust { Trusts, extra_weeks }
 
 // Each neighbor mostly brings their favorite form and glaze.
 pub table Neighbor | label: Str | form: Form | glaze: Glaze {
@@ -27,11 +28,11 @@ pub fn Ledger.new() -> Ledger { Ledger { loans: Map() } }
 
 pub fn Terms.has_prices(self) -> Bool { @fee > 0 and @compensation > 0 }
 
-// Whether the piece is due in `week` or in the one after it.
-pub fn Terms.is_due_soon(self, week: Int) -> Bool {
-  claim result == (week <= @due <= week + 1)
+// Whether the piece is due in `week` or the next, or in the one after that if its owner is loyal.
+pub fn Terms.is_due_soon(self, week: Int, trust: Trusts) -> Bool {
+  claim result == (week <= @due <= week + if trust.of(@owner) >= 8 { 2 } else { 1 })
 
-  @due == week or (@due > week and @due - 1 == week)
+  0 <= i128(@due) - week <= 1 + extra_weeks(trust.of(@owner))
 }
 
 // The agreement: the fee comes in if the piece is returned, the compensation goes out if it's lost,

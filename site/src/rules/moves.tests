@@ -3,7 +3,8 @@ import json
 import ./ledger { Terms }
 import ./pots { Form }
 import ./saves { read_save }
-import ./studio { Equipment, studio_with }
+import ./studio { Equipment, studio_with, with_trust }
+import ./trust { Trust }
 import ./week { Offer }
 
 type Small = Int where 0 <= it <= 20
@@ -74,7 +75,7 @@ fn end_and_audit(edit studio: Studio, edit owed: Map<Int, Terms>, seed: Int) {
 
 fn play_and_audit(take start: Studio, steps: List<Step>, seed: u32) {
   var studio = start, owed = Map<Int, Terms>()
-  for step in steps + [Step.end_week, Step.end_week] {
+  for step in steps + List.filled(3, Step.end_week) {
     before = copy studio
     for move in as_moves(studio, step) { _ = make_move(edit studio, move) }
     if step is :end_week {
@@ -108,6 +109,14 @@ test "that holds with any equipment, and for a player who can afford more" (
   seed: u32,
 ) {
   play_and_audit(studio_with(equipment, 9000), steps, seed)
+}
+
+test "and however far the neighbors trust the player" (
+  levels: [Trust; 6],
+  steps: List<Step>,
+  seed: u32,
+) {
+  play_and_audit(with_trust(Studio(), levels), [Step.end_week] + steps, seed)
 }
 
 test "and when every upgrade is bought with the neighbors' pieces in the kiln" (seed: u32) {

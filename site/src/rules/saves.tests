@@ -2,6 +2,7 @@ import ./ledger { Neighbor }
 import ./moves { Move, make_move }
 import ./pots { Pot }
 import ./report { Report }
+import ./studio { with_trust }
 
 // The first version of the game saved this, after three firings and with its kiln packed for
 // another.
@@ -79,6 +80,14 @@ test is_read_with {
   `"due":2`, `"due":3`                                 => false
   `"held"`, `"returned"`                               => false
   `"next_id":11`, `"next_id":10`                       => false
+}
+
+test "only a loyal neighbor's offer or piece can be due in two weeks, and none in three" {
+  (trust, due) = (each(7, 8), each(3, 4))
+  var studio = with_trust(Studio(), [5, trust, 5, 5, 5, 5])
+  if each(false, true) { studio.accept(:tomo, 4) }
+  saved = json.encode(studio).replace(`"due":2`, "\"due\":{due}")
+  expect (read_save(saved) is not none) == (trust == 8 and due == 3)
 }
 
 test "a saved game isn't read if its books skip or repeat a week" {

@@ -42,11 +42,11 @@ pub type Studio {
   // A neighbor's piece is here for just as long as it's unsettled, and that's never past its week.
   claim every id, loan in @ledger.loans { @pots.has(id) == (loan.outcome == :held) }
   claim every _, loan in @ledger.loans {
-    loan.outcome != :held or loan.terms.is_due_soon(@week.number)
+    loan.outcome != :held or loan.terms.is_due_soon(@week.number, @trust)
   }
   // Every piece has a price each way, whether it's been taken in or is only on offer.
   claim every _, loan in @ledger.loans { loan.terms.has_prices() }
-  claim every offer in @week.offers { offer.is_sound(@week.number) }
+  claim every offer in @week.offers { offer.is_sound(@week.number, @trust) }
   // An offer is taken by its owner's name, so no neighbor makes two.
   // allow(slow-guard): There are only six neighbors, so this stops by the seventh offer.
   claim every later, offer in @week.offers {
@@ -379,7 +379,8 @@ pub fn Studio.end_week(edit self, seed: Int) {
   drift = @week.draft.drift(@burner)
   report = @report_at(drift)
   totals = report.totals()
-  next_week = @week.next(@kiln.chamber, seed)
+  trust = @trust.after(report.trust_changes)
+  next_week = @week.next(@kiln.chamber, trust, seed)
 
   results = @results(drift)
   grades = grades_of(results)
@@ -391,7 +392,7 @@ pub fn Studio.end_week(edit self, seed: Int) {
   @kiln.unload()
   @own_money += totals.sales + totals.wood + totals.wages
   @books.push(totals)
-  @trust.apply(report.trust_changes)
+  @trust = trust
   @last_report = report
   @week = next_week
   @hours_used = 0

@@ -18,6 +18,10 @@ pub fn with_trust(studio: Studio, levels: [Trust]) -> Studio {
   Studio { ..studio, trust: trusts_at(levels) }
 }
 
+pub fn with_offers(studio: Studio, offers: List<Offer>) -> Studio {
+  Studio { ..studio, week: Week { ..studio.week, offers } }
+}
+
 // The studio as it would be with just these of its pots. None of its pieces may have been settled.
 pub fn with_only(studio: Studio, is_kept: fn(Int) -> Bool) -> Studio {
   var ledger = Ledger()

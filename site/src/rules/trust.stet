@@ -20,6 +20,17 @@ pub table standing_at(trust: Trust) -> Standing {
   else  => :loyal
 }
 
+// The percentage by which this trust moves a fee.
+pub fn fee_bonus(trust: Trust) -> Int { 10 * (trust - first_trust) }
+
+// This is to the nearest dollar, with halves going up.
+pub fn fee_at(trust: Trust, usual_fee: Int) -> Int {
+  (usual_fee * (100 + fee_bonus(trust)) + 50) / 100
+}
+
+// How many weeks longer than usual a neighbor will wait for their pieces.
+pub fn extra_weeks(trust: Trust) -> Int { Int(standing_at(trust) == :loyal) }
+
 // A neighbor has no entry until their trust first changes.
 pub type Trusts { levels: Map<Neighbor, Trust> }
 pub Trusts is Json
@@ -27,6 +38,10 @@ pub Trusts is Json
 pub fn Trusts.new() -> Trusts { Trusts { levels: Map() } }
 
 pub fn Trusts.of(self, neighbor: Neighbor) -> Trust { @levels.get(neighbor) else first_trust }
+
+pub fn Trusts.who_are(self, standing: Standing) -> List<Neighbor> {
+  Neighbor.all.filter(neighbor => standing_at(@of(neighbor)) == standing)
+}
 
 pub table Reason | step: Int {
   compensated    | -3
@@ -67,6 +82,8 @@ pub fn Trusts.changes(self, lines: [Line], ledger: Ledger) -> List<TrustChange> 
   Neighbor.all.filter_map(neighbor => change_for(neighbor, @of(neighbor), lines, ledger))
 }
 
-pub fn Trusts.apply(edit self, changes: [TrustChange]) {
-  for change in changes { @levels[change.neighbor] = change.to }
+pub fn Trusts.after(self, changes: [TrustChange]) -> Trusts {
+  var levels = copy @levels
+  for change in changes { levels[change.neighbor] = change.to }
+  Trusts { levels }
 }

@@ -110,3 +110,8 @@ test "week after week, trust follows the six rules, and the report has just its 
     expect studio.last_report?.trust_changes == changes
   }
 }
+
+test "a fee moves by a tenth for each point, and halves go up" {
+  expect [3, 4, 5, 8, 10].map(trust => fee_at(trust, 15)) == [12, 14, 15, 20, 23]
+  expect [3, 4, 6, 7].map(trust => fee_at(trust, 17)) == [14, 15, 19, 20]
+}

@@ -3,11 +3,16 @@ import random
 import ./apprentice { busy_studio }
 import ./kiln { Spot }
 import ./report { Line }
-import ./studio { Equipment }
+import ./studio { Equipment, with_trust }
+import ./trust { Trust }
 
 // A studio that has taken two weeks' offers, and has tried each pot in one place at random.
 pub fn careless_studio(equipment: Equipment, seed: Int) -> Studio {
   var rng = random.new(seed), studio = busy_studio(equipment, [], seed)
+
+  // Those who are about to be let down start out loyal, so that they still call in the next week.
+  let_down = Warning(studio).counts.keys().map(concern => concern.owner)
+  studio = with_trust(studio, Neighbor.all.map(it => Trust(if let_down.has(it) { 8 } else { 5 })))
   studio.end_week(rng.below(1_000_000))
   for offer in copy studio.week.offers { studio.accept(offer.terms.owner, offer.count) }
   for id in studio.pots.keys() {

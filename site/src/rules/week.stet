@@ -5,6 +5,7 @@ import ./equipment { Chamber }
 import ./heat { Center, Draft }
 import ./ledger { Neighbor, Terms }
 import ./pots { Form, Glaze, Grade, Pot }
+import ./trust { Trust, Trusts, extra_weeks, fee_at }
 
 pub const craze_bonus = 30  // This is a percentage of the price.
 
@@ -39,8 +40,8 @@ pub fn Market.price(self, pot: Pot, grade: Grade) -> Int {
 }
 
 // Whether a neighbor could make this offer in `week`.
-pub fn Offer.is_sound(self, week: Int) -> Bool {
-  1 <= @count <= most_pieces and @terms.has_prices() and @terms.is_due_soon(week)
+pub fn Offer.is_sound(self, week: Int, trust: Trusts) -> Bool {
+  1 <= @count <= most_pieces and @terms.has_prices() and @terms.is_due_soon(week, trust)
 }
 
 // Every game opens with the same gentle week.
@@ -73,10 +74,10 @@ pub fn Week.first() -> Week {
   }
 }
 
-pub fn Week.next(self, chamber: Chamber, seed: Int) -> Week {
+pub fn Week.next(self, chamber: Chamber, trust: Trusts, seed: Int) -> Week {
   claim result.number == @number + 1
   claim result.market.fame == chamber.fame
-  claim every offer in result.offers { offer.is_sound(result.number) }
+  claim every offer in result.offers { offer.is_sound(result.number, trust) }
   claim result.offers.all_distinct(offer => offer.terms.owner)
 
   var rng = random.new(seed)
@@ -88,12 +89,12 @@ pub fn Week.next(self, chamber: Chamber, seed: Int) -> Week {
     fame: chamber.fame,
   }
 
-  callers = rng.sample(Neighbor.all, 2 + chamber.fame)
+  callers = trust.who_are(:loyal) + rng.sample(trust.who_are(:friendly), 2 + chamber.fame)
   var offers = List<Offer>()
   for at, owner in callers {
     invariant offers.size == at and every i, offer in offers { offer.terms.owner == callers[i] }
 
-    offers.push(random_offer(edit rng, owner, number, chamber.fame))
+    offers.push(random_offer(edit rng, owner, trust.of(owner), number, chamber.fame))
   }
 
   Week { number, draft, market, offers }
@@ -112,15 +113,15 @@ fn random_draft(edit rng: Rng) -> Draft {
   }
 }
 
-fn random_offer(edit rng: Rng, owner: Neighbor, week: Int, fame: Int) -> Offer {
+fn random_offer(edit rng: Rng, owner: Neighbor, trust: Trust, week: Int, fame: Int) -> Offer {
   form = if rng.chance(0.6) { owner.form } else { pick(edit rng, Form.all) }
   glaze = if rng.chance(0.7) { owner.glaze } else { pick(edit rng, Glaze.all) }
   pot = Pot { form, glaze }
   terms = Terms {
     owner,
-    fee: pot.value(:fine) * rng.between(60, 95) / 100,
+    fee: fee_at(trust, pot.value(:fine) * rng.between(60, 95) / 100),
     compensation: pot.value(:fine) * rng.between(120, 180) / 100,
-    due: week + rng.below(2),
+    due: week + rng.below(2) + extra_weeks(trust),
   }
 
   Offer { pot, count: (rng.between(2, 4) * fame).ceil_div(form.hours.pow(2)), terms }

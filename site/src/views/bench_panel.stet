@@ -3,7 +3,7 @@ import ../game
 import ../hand
 import ../keys
 import ../rules/bench { Pile, piles }
-import ../words { pot_title }
+import ../words { due_text, pot_title }
 import ./pot_drag
 import ./pottery { Portrait }
 
@@ -60,6 +60,7 @@ view PileButton(pile: Pile) {
   <button
     class="plain pile"
     aria-label="{pot_title(pile.pot, pile.terms)}, {pile.ids.size} on the bench"
+    aria-description={pile.terms.map(terms => "Due {due_text(terms, game.studio.week.number)}")}
     aria-pressed={@is_held}
     on.pointerdown={pot_drag.press(pile.ids[0], event)}
     on.touchmove={if pot_drag.is_dragging { event.prevent_default() }}
@@ -79,6 +80,7 @@ view PileButton(pile: Pile) {
       <small class="owner" class.due={is_due}>
         "{terms.owner.label}’s{if is_due { ", due" } else { "" }}"
       </small>
+      <small class.due={is_due}>{due_text(terms, game.studio.week.number)}</small>
     } else {
       <small>"{pile.pot.glaze.ideal}°"</small>
     }

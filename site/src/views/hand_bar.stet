@@ -29,6 +29,7 @@ fn next_step() -> Text {
   studio = game.studio
   (packed, waiting) = (studio.kiln.load.size, studio.pots.size - studio.kiln.load.size)
   if studio.pots.is_empty() and studio.cash() < bag_price {
+    if studio.week.offers.is_empty() { return "Money is short. Let a week pass on odd jobs." }
     return "Money is short. Fire the neighbors’ pots for rent, or let a week pass on odd jobs."
   }
 

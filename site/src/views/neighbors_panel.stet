@@ -5,11 +5,12 @@ import ../rules/ledger { Terms }
 import ../rules/pots { Pot }
 import ../rules/warnings { safety_of }
 import ../rules/week { Offer }
-import ../words { centimeters, dollars }
+import ../words { centimeters, dollars, due_text }
 import ./pottery { Portrait }
 
 pub view NeighborsPanel() {
   live offers = game.studio.week.offers
+  live promised = promises(game.studio)
 
   <p class="muted note">
     "Return a piece fine or better, and its owner pays the rent. "
@@ -25,9 +26,13 @@ pub view NeighborsPanel() {
         <Taking key={(game.studio.week.number, offer)} offer={offer}/>
       </li>
     }
-    for pile in promises(game.studio) key (pile.pot, pile.terms) { <Promise pile={pile}/> }
+    for pile in @promised key (pile.pot, pile.terms) { <Promise pile={pile}/> }
   </ul>
-  if @offers.is_empty() { <p class="muted note">"Nobody else is asking this week."</p> }
+  if @offers.is_empty() {
+    <p class="muted note">
+      "Nobody {if @promised.is_empty() { "" } else { "else " }}is asking this week."
+    </p>
+  }
 }
 
 view Taking(offer: Offer) {
@@ -68,7 +73,7 @@ view Promise(pile: Pile) {
 }
 
 view Deal(pot: Pot, count: Int, terms: Terms) {
-  due = if terms.due == game.studio.week.number { "this week" } else { "by next week" }
+  due = due_text(terms, game.studio.week.number)
 
   <span class="picture"><Portrait pot={pot}/></span>
   <div class="deal">

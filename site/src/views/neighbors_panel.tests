@@ -1,5 +1,9 @@
 import test_tabs { BrowserTab, css, open_blank_tab, open_tab }
-import ../player { advice, click_shelf, go_to, pack, pile, shelves, show_shelf }
+import ../player {
+  advice, click_shelf, go_to, let_week_pass, open_with, pack, pile, shelves, show_shelf,
+  studio_with_cash,
+}
+import ../rules/studio { Studio, with_offers, with_only, with_trust }
 
 with test_tabs
 
@@ -138,4 +142,40 @@ test "a choice doesn't outlast the offer that it was made for" {
   second.click("Rent to Tomo for $48")
   first.click("Rent to Tomo for $16")
   expect first.texts(css(".promise h3")) == ["Tomo: 4 tenmoku mugs"]
+}
+
+// In week 2, Tomo is at 8, and offers two mugs that are due in week 4.
+pub fn open_with_loyal_tomo() -> BrowserTab {
+  var studio = with_trust(Studio(), [5, 9, 5, 5, 5, 5])
+  studio.end_week(1)
+  terms = Terms { owner: :tomo, fee: 20, compensation: 30, due: 4 }
+  offer = Offer { pot: Pot { form: :mug, glaze: :tenmoku }, count: 2, terms }
+  tab = open_with(with_offers(studio, [offer]))
+  go_to(tab, "Neighbors")
+  tab
+}
+
+test "the offer, the promise and the bench all say when a loyal neighbor's pieces are due" {
+  tab = open_with_loyal_tomo()
+  expect tab.is_visible("Fire at 1270°, by week 4")
+  tab.click("Rent to Tomo for $40")
+  for due in ["by week 4", "by next week"] {
+    expect tab.is_visible("Fire at 1270°, {due}")
+    expect tab.texts(css(".pile:has(.owner) small")) == ["Tomo’s", due]
+    let_week_pass(tab)
+  }
+
+  expect tab.is_visible("Fire at 1270°, this week")
+  expect tab.texts(css(".pile:has(.owner) small")) == ["Tomo’s, due", "this week"]
+}
+
+test "with six wary neighbors nobody calls, and the game goes on" {
+  var studio = with_trust(with_only(studio_with_cash(-500), _ => false), [1; 6])
+  studio.end_week(1)
+  tab = open_with(studio)
+  go_to(tab, "Neighbors")
+  expect tab.count(css(".offer")) == 0 and tab.is_visible("Nobody is asking this week.")
+  expect advice(tab) == "Money is short. Let a week pass on odd jobs."
+  let_week_pass(tab)
+  expect tab.count(css(".offer")) == 3 and advice(tab).contains("Fire the neighbors’ pots")
 }
