@@ -16,6 +16,9 @@ pub var history = History<Studio>.new(max_steps: Size.largest())
 pub live studio = @save.value
 pub live is_save_unreadable = @save.is_unreadable
 
+// The week's report if it ended now, with no drift.
+pub live forecast = @studio.report_at(0)
+
 // Returns false if the rules refuse the move, or another tab has changed what it would do.
 pub fn play(move: Move) -> ignorable Bool {
   seen = copy @studio

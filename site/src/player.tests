@@ -45,3 +45,10 @@ pub fn let_week_pass(tab: BrowserTab) {
   tab.click("Let the week pass")
   tab.click(css(".reckoning button"))
 }
+
+// Takes part of an offer that has several pieces.
+pub fn take_pieces(tab: BrowserTab, owner: Str, count: Int) {
+  go_to(tab, "Neighbors")
+  tab.type("Pieces to take from {owner}", "{count}")
+  tab.click(css(".offer button", showing: owner))
+}

@@ -11,8 +11,7 @@ import ./accounts { Accounts }
 import ./fire_question { FireQuestion }
 import ./opening
 
-live forecast = game.studio.report_at(0)
-live totals = @forecast.totals()
+live totals = game.forecast.totals()
 
 // The game that the open question describes. A yes ends that week, and no other.
 var asked_about: Studio? = none
@@ -42,13 +41,13 @@ pub view ForecastPanel() {
       <h2>"Forecast"</h2>
       <small class="muted">"The fire may drift ±{game.studio.burner.drift}°"</small>
     </div>
-    if @forecast.was_fired() { <Tally/> }
+    if game.forecast.was_fired() { <Tally/> }
     <Accounts totals={@totals}/>
     <label class="cover">
       "Rent covers {dollars(min(@totals.rent, wood))} of the {dollars(wood)} wood"
       <progress max={wood} value={@totals.rent}></progress>
     </label>
-    if @forecast.was_fired() {
+    if game.forecast.was_fired() {
       <button class="primary" on.click={ask_or_end_week()}>
         <Icon name={icons.flame}/>
         "Fire {@totals.pots.with_noun("pot", "pots")}"
@@ -64,7 +63,7 @@ pub view ForecastPanel() {
 
 // The grades across all the shelves, since a tall pot can cool the ones that aren't in view.
 view Tally() {
-  live outlooks = @forecast.lines
+  live outlooks = game.forecast.lines
     .filter_map(line => line.fired)
     .map(fired => Outlook(fired.pot.glaze, fired.heat, game.studio.burner))
 

@@ -7,6 +7,7 @@ import ../rules/warnings { safety_of }
 import ../rules/week { Offer }
 import ../words { centimeters, dollars, due_text }
 import ./pottery { Portrait }
+import ./trust_list { TrustList }
 
 pub view NeighborsPanel() {
   live offers = game.studio.week.offers
@@ -33,6 +34,7 @@ pub view NeighborsPanel() {
       "Nobody {if @promised.is_empty() { "" } else { "else " }}is asking this week."
     </p>
   }
+  <TrustList/>
 }
 
 view Taking(offer: Offer) {
