@@ -7,12 +7,14 @@ pub fn studio_with_cash(cash: Int) -> Studio {
   json.decode<Studio>(json.encode(Studio()).replace(`"own_money":120`, "\"own_money\":{cash}"))
 }
 
-pub fn open_with(saved: Studio) -> BrowserTab {
+pub fn open_saved(text: Str) -> BrowserTab {
   tab = open_blank_tab()
-  tab.store(:local, "one-full-kiln", json.encode(saved))
+  tab.store(:local, "one-full-kiln", text)
   tab.visit("/")
   tab
 }
+
+pub fn open_with(saved: Studio) -> BrowserTab { open_saved(json.encode(saved)) }
 
 pub fn open_with_cash(cash: Int) -> BrowserTab { open_with(studio_with_cash(cash)) }
 

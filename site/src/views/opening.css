@@ -20,6 +20,11 @@ hgroup { margin: 0; padding: 1.1rem 1.25rem 0 }
 .triumph h2 { font-size: 2.6rem }
 .triumph :is(h2, p) { max-width: none; color: #3a1c08 }
 
+.trust-changes { padding-inline: 1.25rem }
+.trust-changes ul { columns: 19rem }
+.trust-changes li { margin: 0; font-size: 0.85rem; break-inside: avoid }
+.gain { color: var(--gain) }
+
 .racks { padding: 0 1.25rem 0.75rem }
 h3 { margin-top: 0.6rem; color: var(--muted-foreground); font-size: 0.9rem }
 
@@ -72,5 +77,5 @@ small { color: var(--muted-foreground); font-size: 0.7rem }
 }
 
 @media (width < 46rem) {
-  .racks { padding-inline: 0.75rem }
+  .trust-changes, .racks { padding-inline: 0.75rem }
 }

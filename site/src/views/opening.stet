@@ -3,6 +3,7 @@
 import widgets/dialog
 import ../game
 import ../rules/report { Line, Report }
+import ../rules/trust { Reason, TrustChange }
 import ../words { dollars, pot_title }
 import ./accounts { Accounts }
 import ./kiln_section { KilnSection }
@@ -60,6 +61,7 @@ view Results(report: Report) {
         </p>
       }
     </hgroup>
+    <TrustChanges changes={report.trust_changes}/>
     <div class="racks">
       for shelf in reverse 0..report.kiln.shelving.count {
         <Rack
@@ -94,6 +96,31 @@ fn summary(report: Report) -> Text {
   }
 
   "The fire ran {ran}, and {totals.good_pots} of {totals.pots} came out fine or better."
+}
+
+table reason_text(reason: Reason) -> Str {
+  :compensated => "you had to pay for their work"
+  :all_prizes  => "all that you returned were prizes"
+  :returned    => "you returned their work"
+  :time_passed => "time has made them less wary"
+  :neglected   => "you held none of their work"
+}
+
+view TrustChanges(changes: List<TrustChange>) {
+  if changes.is_empty() { return }
+  <div class="trust-changes">
+    <h3>"Trust"</h3>
+    <ul class="bare-list">
+      for index, change in changes key index {
+        <li>
+          <strong class={if change.to > change.from { "gain" } else { "loss" }}>
+            "{change.neighbor.label} {change.from} → {change.to}"
+          </strong>
+          ": {reason_text(change.reason)}"
+        </li>
+      }
+    </ul>
+  </div>
 }
 
 view Rack(title: Str, lines: List<Line>) {
