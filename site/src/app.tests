@@ -26,6 +26,12 @@ test "the help shows a jug at every grade" {
     == ["1310° Waster $0", "1286° Second $18", "1274° Fine $45", "1250° Prize $68"]
 }
 
+test "the help gives the six rules of trust" {
+  tab = open_tab("/")
+  for button in ["How to play", "Trust and offers"] { tab.click(button) }
+  expect tab.count(css("#trust-rules li")) == 6 and tab.is_visible("They’re wary: up 1.")
+}
+
 test "a new game has to be confirmed" {
   tab = open_tab("/")
   for button in ["Buy 10 kg, $10", "How to play", "New game", "Cancel"] { tab.click(button) }

@@ -2,6 +2,7 @@
 h2 { outline: none; font-size: 1.6rem }
 ol { display: grid; gap: 0.3rem; margin-top: 0.75rem; padding-inline-start: 1.25rem }
 li { margin: 0 }
+details p { margin-top: 0.75rem }
 
 figure { margin-inline: 0; padding: 0.75rem; border-radius: 10px; background: var(--well) }
 figure ul { display: flex; justify-content: space-around }

@@ -31,6 +31,10 @@ pub view Help(on.close) {
     </p>
     <Steps/>
     <GradeChart/>
+    <details id="trust-rules">
+      <summary>"Trust and offers"</summary>
+      <TrustRules/>
+    </details>
     <details>
       <summary>"Keys"</summary>
       <shortcuts.Sheet commands={keys.all}/>
@@ -50,7 +54,8 @@ view Steps() {
     </li>
     <li>
       <strong>"Rent. "</strong>
-      "Neighbors pay for your gaps, but their pots want the good heat too."
+      "Neighbors pay for your gaps, but their pots want the good heat too. Take some or all of an "
+      "offer. Those who trust you pay more, and those you let down may stop calling."
     </li>
     <li>
       <strong>"Pack. "</strong>
@@ -67,6 +72,32 @@ view Steps() {
       "Spend the profit on thinner shelves, better burners, more hands and a larger kiln."
     </li>
   </ol>
+}
+
+view TrustRules() {
+  <p>
+    "Each neighbor’s trust runs from 0 to 10, and starts at 5. They’re wary at 0 to 2, friendly at "
+    "3 to 7, and loyal at 8 to 10. When a week ends, fired or not, the first of these that fits "
+    "applies. It goes by the pieces settled that week, and their real grades."
+  </p>
+  <ol>
+    <li>"You had to pay for any piece of theirs: down 3, however many."</li>
+    <li>"You returned some, and all of those were prizes: up 2."</li>
+    <li>"You returned some: up 1 if their trust is below 7, and otherwise no change."</li>
+    <li>"They’re wary: up 1."</li>
+    <li>"They’re loyal, and you hold no piece of theirs: down 1."</li>
+    <li>"Otherwise, no change."</li>
+  </ol>
+  <p>
+    "The next week’s offers go by the new trust. A wary neighbor makes none. Every loyal one calls, "
+    "and waits a week longer: until next week, or the week after. Up to three friendly ones call "
+    "too, and one more with each larger kiln. A fee moves by 10% for each point above or below 5, "
+    "to the nearest dollar. Terms that you’ve agreed to never change."
+  </p>
+  <p>
+    "If you take part of an offer, the rest stay on offer until the week ends, and you owe nothing "
+    "for them."
+  </p>
 }
 
 view GradeChart() {
