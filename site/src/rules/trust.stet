@@ -25,6 +25,9 @@ pub fn fee_bonus(trust: Trust) -> Int { 10 * (trust - first_trust) }
 
 // This is to the nearest dollar, with halves going up.
 pub fn fee_at(trust: Trust, usual_fee: Int) -> Int {
+  claim if usual_fee >= 0 { -5 < 10 * result - usual_fee * (5 + trust) <= 5 }
+  claim if usual_fee > 0 { result > 0 }
+
   (usual_fee * (100 + fee_bonus(trust)) + 50) / 100
 }
 

@@ -80,6 +80,21 @@ pub fn Week.next(self, chamber: Chamber, trust: Trusts, seed: Int) -> Week {
   claim every offer in result.offers { offer.is_sound(result.number, trust) }
   claim result.offers.all_distinct(offer => offer.terms.owner)
 
+  // The wary never call, the loyal all do, and so do as many of the friendly as the kiln draws.
+  spec loyal = Neighbor.all.count(neighbor => trust.of(neighbor) >= 8)
+  spec friendly = Neighbor.all.count(neighbor => 3 <= trust.of(neighbor) <= 7)
+  claim every offer in result.offers { trust.of(offer.terms.owner) >= 3 }
+  claim every neighbor: Neighbor {
+    trust.of(neighbor) < 8 or any offer in result.offers { offer.terms.owner == neighbor }
+  }
+
+  claim result.offers.size == loyal + min(friendly, 2 + chamber.fame)
+
+  // A loyal neighbor's pieces are never due at once.
+  claim every offer in result.offers {
+    trust.of(offer.terms.owner) < 8 or offer.terms.due > result.number
+  }
+
   var rng = random.new(seed)
   number = @number + 1
   draft = random_draft(edit rng)
