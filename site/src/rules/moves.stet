@@ -33,6 +33,10 @@ pub fn make_move(edit studio: Studio, move: Move) -> Bool {
   claim studio.week.number == old studio.week.number
   claim result or identical(studio, old studio)
 
+  // No move changes anyone's trust, or what the last report said of it.
+  claim identical(studio.trust, old studio.trust)
+  claim identical(studio.last_report, old studio.last_report)
+
   // A move costs just its price, and nothing is bought on credit.
   claim if result { studio.cash() == old studio.cash() - cost(move) }
   claim studio.cash() >= min(0, old studio.cash())

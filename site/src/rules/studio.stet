@@ -338,7 +338,8 @@ pub fn Studio.end_week(edit self, seed: Int) {
 
   claim @last_report == before.report_at(before.week.draft.drift(before.burner))
 
-  // The new week's offers go by the new trust.
+  // Trust changes just as the report says, and the new week's offers go by the new trust.
+  claim @last_report is some(report) and @trust == before.trust.after(report.trust_changes)
   claim @week == before.week.next(before.kiln.chamber, @trust, seed)
 
   // The cash changes by just the report's lines, and by the wood or else the wages.

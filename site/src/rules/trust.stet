@@ -74,7 +74,7 @@ fn reason_for(neighbor: Neighbor, trust: Trust, lines: [Line], ledger: Ledger) -
   }
 }
 
-fn change_for(neighbor: Neighbor, from: Trust, lines: [Line], ledger: Ledger) -> TrustChange? {
+pub fn change_for(neighbor: Neighbor, from: Trust, lines: [Line], ledger: Ledger) -> TrustChange? {
   reason = try reason_for(neighbor, from, lines, ledger)
   to = (from + reason.step).clamp(0, most_trust)
   if to == from { none } else { TrustChange { neighbor, from, to, reason } }
@@ -82,11 +82,50 @@ fn change_for(neighbor: Neighbor, from: Trust, lines: [Line], ledger: Ledger) ->
 
 // What a week that ends with these lines does to the neighbors' trust.
 pub fn Trusts.changes(self, lines: [Line], ledger: Ledger) -> List<TrustChange> {
-  Neighbor.all.filter_map(neighbor => change_for(neighbor, @of(neighbor), lines, ledger))
+  claim every neighbor: Neighbor { change_for(neighbor, @of(neighbor), lines, ledger) returns _ }
+  claim every change in result {
+    change_for(change.neighbor, @of(change.neighbor), lines, ledger) == change
+  }
+
+  claim every neighbor: Neighbor {
+    result.count(change => change.neighbor == neighbor)
+      == Int(change_for(neighbor, @of(neighbor), lines, ledger) is not none)
+  }
+
+  var changes = List<TrustChange>()
+  for at, neighbor in Neighbor.all {
+    invariant every other: Neighbor {
+      Int(other) >= at or change_for(other, @of(other), lines, ledger) returns _
+    }
+
+    invariant every other: Neighbor {
+      changes.count(change => change.neighbor == other)
+        == Int(Int(other) < at and change_for(other, @of(other), lines, ledger) is not none)
+    }
+
+    if change_for(neighbor, @of(neighbor), lines, ledger) is some(change) { changes.push(change) }
+  }
+
+  changes
 }
 
 pub fn Trusts.after(self, changes: [TrustChange]) -> Trusts {
+  claim every neighbor: Neighbor {
+    if changes.any(change => change.neighbor == neighbor) {
+      any change in changes {
+        change.neighbor == neighbor and change.to == result.of(neighbor)
+      }
+    } else {
+      result.of(neighbor) == @of(neighbor)
+    }
+  }
+
   var levels = copy @levels
   for change in changes { levels[change.neighbor] = change.to }
   Trusts { levels }
+}
+
+pub proof fn changes_apply_once(trust: Trusts, lines: [Line], ledger: Ledger, neighbor: Neighbor) {
+  claim trust.after(trust.changes(lines, ledger)).of(neighbor)
+    == (change_for(neighbor, trust.of(neighbor), lines, ledger)?.to else trust.of(neighbor))
 }

@@ -112,8 +112,8 @@ pub fn Harm.new(before: Studio, after: Studio) -> Harm {
   Harm { pots: harmed.size, neighbors: harmed.count(id => before.ledger.loans.has(id)) }
 }
 
-// A claim can't edit a value, so the one below ends the week through this.
-fn week_ended(studio: Studio, seed: Int) -> Studio {
+// A claim can't edit a value, so it ends a week through this.
+pub fn week_ended(studio: Studio, seed: Int) -> Studio {
   var after = copy studio
   after.end_week(seed)
   after
