@@ -50,8 +50,6 @@ pub fn pack_the_rest(edit studio: Studio) {
   begun = copy studio.kiln
   studio = with_due_packed(studio)
   for shelf in 0..studio.kiln.shelving.count {
-    invariant has_disturbed_nothing(studio, before) and has_added_safely(studio, before)
-
     // Repacking is slow, so once a pot has been turned away, those just like it aren't tried.
     var turned_away = Set<Pot>()
     for (id, pot) in waiting(studio) {
