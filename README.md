@@ -110,8 +110,9 @@ firing.stet, apprentice.stet).
 
 **Every neighbor's piece is returned or compensated at the agreed price, exactly once**
 (ledger.stet, report.stet, studio.stet, moves.stet).
-- Proved: any of the week's offers can be taken, and is then gone. It brings just the pieces that
-  were offered, each with a loan on the terms that were offered.
+- Proved: from one to all of an offer's pieces can be taken, and no other number. Just that many
+  arrive, each with a loan on the terms that were offered. Just the rest stay on offer, on those
+  terms, and the week's end binds you to none of them.
 - Proved: even if another tab has changed the game, a move takes on a piece only on terms that its
   player saw, and packs or unpacks only the kiln that they saw. That the page passes in what was on
   the screen, and that a move goes ahead when it should, are only tested.
@@ -127,6 +128,21 @@ firing.stet, apprentice.stet).
 - Proved: a pot can be thrown just when there's clay, glaze and time for it, and it uses them up.
 - Only tested: the market's prices, which pots go at half price, the count of good pots, and that
   each move calls the right rule.
+
+**Trust changes only when a week ends, once, by the six rules** (trust.stet, trust_proof.stet,
+week.stet).
+- Proved: no move changes a trust. A week's end leaves each where the six rules put it, going by the
+  ledger and the real heat. Its report lists just those that changed, once each, with the old figure,
+  the new one and the rule.
+- Proved: unless a piece of theirs is compensated, only a loyal neighbor's trust falls, and never
+  below 7. Agreed terms never change, as above.
+- Proved: by the new trust, no wary neighbor calls and every loyal one does, with the right number of
+  offers in all. A loyal neighbor's is due next week or the week after, and any other this week or
+  next.
+- Proved: the sum that moves a fee by trust, and rounds it. Only tested: that an offer's fee goes
+  through that sum, and that trust leaves its compensation and its number of pieces alone.
+- Only tested: that the new figure under Neighbors hides the real drift, that a report is the same
+  after a reload, and that older saves load with everyone at 5.
 
 **No compensation comes by surprise** (warnings.stet, apprentice.stet).
 - Proved: each piece that's compensated when a week ends was in that week's warning, with its owner,
@@ -146,14 +162,15 @@ tested: in one tab, in two, in one that missed another's save, and with the stor
 **A damaged save is refused** (saves.stet). The page says so, and starts a new game.
 - Checked each time that a save is read, and proved of every move and week: the pots fit the kiln,
   and the unsettled pieces are in the studio. Clay and glaze aren't negative, and the hours are
-  within the crew's. Fees and compensation are above $0. An offer has 1 to 12 pieces, is due this week
-  or next, and is its owner's only one. The books have each past week once, and the same total for
-  the neighbors as the ledger. The last report lists no pot twice, and its lines add up to that week's
-  sales, rent and compensation.
+  within the crew's. Fees and compensation are above $0. An offer has 1 to 12 pieces, and is its
+  owner's only one. Each piece is due this week or next, or the week after if its owner is loyal. Each
+  trust is from 0 to 10. The books have each past week once, and the same total for the neighbors as
+  the ledger. The last report lists no pot twice, and its lines add up to that week's sales, rent and
+  compensation.
 - Checked when it's read, and not proved: no number has more than nine digits. That real games stay
   within this, and that a game within it can be played on without overflow, are only tested.
-- Not checked: that the money was really earned, the last report's heats and owners, or past weeks'
-  wood, wages, counts of pots and earlier sales.
+- Not checked: that the money or the trust was really earned, the last report's heats, owners and
+  changes of trust, or past weeks' wood, wages, counts of pots and earlier sales.
 - These checks use the tables, so a smaller kiln, fewer hours or a different fame needs a migration.
 
 All that the page shows and does is only tested: its figures and drawings, dragging, touch, keys,
@@ -166,4 +183,6 @@ It uses the look, icons, tabs, dialog, toasts, tooltips, shortcuts, extra/data_t
 extra/sortable's `dragging`. It leaves out `Sortable` itself, which orders a list, since a pot is
 dropped at a point. It also leaves out menus, since the four tools fit in the header. The
 question before a firing is a plain list and not a data_table, since it has nothing to sort or
-filter, and a card for each line would crowd a phone.
+filter, and a card for each line would crowd a phone. So are the two lists of trust, which have at
+most six short lines. The number of pieces to take is the browser's own select, since its options
+are plain text.

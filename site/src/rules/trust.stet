@@ -56,7 +56,8 @@ pub table Reason | step: Int {
 
 pub data TrustChange { neighbor: Neighbor, from: Trust, to: Trust, reason: Reason }
 
-// The first rule that fits this neighbor, unless it's one that changes nothing.
+// The first rule that fits this neighbor, unless it's one that changes nothing. The ledger can be
+// from before `lines` were settled, since it's only read for a neighbor who has none of them.
 fn reason_for(neighbor: Neighbor, trust: Trust, lines: [Line], ledger: Ledger) -> Reason? {
   if lines.any(line => line.fate == :compensated(neighbor)) { return :compensated }
   if lines.any(line => line.fate == :returned(neighbor)) {
