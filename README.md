@@ -9,6 +9,13 @@ It's written in Stet, whose pages are experimental. It has only been tried in Ch
     stet test
     stet prove
 
+## A question for the owner
+
+**Is it right to refuse a swap that doesn't fit?** You asked for any two pots to trade places, whatever
+their forms, with nothing sliding. But a bowl at a mug's exact center can overlap the next pot or hang
+over the edge, and a vase in a mug's place can lift the stack through the roof. SPEC.md says that pots
+never overlap or exceed their headroom, so just those swaps are refused, and the page says why.
+
 ## How to play
 
 Each week:
@@ -18,7 +25,8 @@ Each week:
    to its owner, who pays the rent. If it's spoiled, or isn't fired by its week, you pay them instead.
 3. **Pack.** Click or drag pots from the bench to a shelf. The band where the glaze does best lights
    up, and the pot slides into the nearest gap. The tallest pot sets a shelf's height, and lifts the
-   shelves above it into cooler air. The keys are under "How to play".
+   shelves above it into cooler air. Two pots can also trade places. The keys are under
+   "How to play".
 4. **Fire.** The whole kiln runs a little hotter or cooler than forecast. Or leave it empty, save the
    wood, and earn a little from odd jobs.
 5. **Grow.** Buy thinner shelves, better burners, more hands and a larger kiln. An apprentice can
@@ -27,6 +35,26 @@ Each week:
 Wood and compensation can put you in debt, which stops you from buying but never ends the game.
 Undo goes back as far as the start of the week. An agreement binds when its week ends, and until
 then Undo takes it back for free. The game is saved in the browser after each move.
+
+### Two pots trade places
+
+While you hold a pot, **Swap** is beside "Back to the bench". Press it, and choose any packed pot, on
+any shelf. It's disabled when no other pot is packed.
+
+- **Each takes exactly the other's shelf and center,** whatever their forms, glazes or owners. If the
+  held pot came from the bench, the other goes there. Nothing slides, no other pot changes its place,
+  and no pot changes its form, glaze, owner or terms. Afterward your hand is empty.
+- **It's free, and doesn't ask first,** even if it worsens a grade. It's one step of Undo, and is saved
+  like any other move.
+- **It's refused** if, with both pots moved, one would overlap another pot or hang over an edge, or the
+  stack would hit the roof. Nothing changes, the line under the shelf says why, and you can choose
+  again.
+- **While you're choosing,** that line says so, and you can change shelves. Choosing bare shelf or the
+  held pot does nothing, and packed pots can't be dragged.
+- **To stop choosing,** press Swap again, which keeps the pot in hand. Letting go of the pot in any way
+  ends it too, and so does having no other pot left in the kiln.
+- **By keys,** S presses Swap. Page Up and Page Down change shelves, Tab goes from pot to pot, and Enter
+  or Space chooses one.
 
 ### The neighbors remember
 
@@ -49,7 +77,8 @@ to. The next week's offers go by the new trust, and week 1's are always the same
   five for the hill kiln, or all of them if there are fewer. Their pieces are due this week or next.
 - **Every loyal neighbor** calls besides, with pieces that are due next week or the week after.
 - **A fee** moves by 10% for each point above or below 5, to the nearest dollar, with halves going
-  up. Trust changes neither the compensation nor the number of pieces.
+  up. Trust changes neither the compensation nor the number of pieces, so a loyal neighbor's fee may
+  exceed the compensation.
 - **Part of an offer** can be taken, from one piece to all. The rest stay on offer, on the same terms,
   until the week ends, and you owe nothing for them. If you take more, they join the same promise.
   Each taking is one step of Undo.
