@@ -132,6 +132,27 @@ pub fn Kiln.remove(edit self, id: Int) {
   @load.swap_remove(id)
 }
 
+// Stands a pot where the `other` one is, and that one where the first was, which may be outside the
+// kiln. Both are lifted before either is set down, so it only matters how they end up.
+pub fn Kiln.swap(edit self, id: Int, form: Form, other: Int) {
+  require id != other and @load.has(other)
+
+  there = @load[other]
+  var kiln = copy self
+  kiln.remove(id)
+  kiln.remove(other)
+  kiln.place(id, Placed { form, spot: there.spot })
+  if @load.get(id) is some(here) { kiln.place(other, Placed { ..there, spot: here.spot }) }
+  self = kiln
+}
+
+// Why the two pots can't trade places, or none if they can.
+pub fn Kiln.swap_misfit(self, id: Int, form: Form, other: Int) -> Misfit? {
+  var trial = copy self
+  trial.swap(id, form, other) catch misfit { return misfit }
+  none
+}
+
 pub fn Kiln.unload(edit self) {
   claim @load.is_empty()
   claim identical(self, Kiln { ..old self, load: @load })

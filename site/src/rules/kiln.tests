@@ -53,6 +53,48 @@ test "a tall pot takes its height with it to another shelf" {
   expect kiln.spare_height() == 130
 }
 
+fn kiln_with(load: [Placed]) -> Kiln {
+  var kiln = Kiln()
+  for id, placed in load { kiln.place(id, placed) }
+  kiln
+}
+
+test "a mug and a bowl that touch can trade places" {
+  var kiln = kiln_with([at(:mug, 0, 100, 100), at(:bowl, 0, 230, 100)])
+  kiln.swap(0, :mug, 1)
+  expect [kiln.load[0], kiln.load[1]] == [at(:mug, 0, 230, 100), at(:bowl, 0, 100, 100)]
+}
+
+test "so can two pots whose stack is at the roof, though neither could move first" {
+  var kiln = kiln_with([at(:vase, 0, 100, 100), at(:teapot, 1, 300, 200)])
+  expect kiln.spare_height() == 0
+  kiln.swap(0, :vase, 1)
+  expect [kiln.load[0], kiln.load[1]] == [at(:vase, 1, 300, 200), at(:teapot, 0, 100, 100)]
+}
+
+test "a pot from outside takes the room and the height of the one that it sends out" {
+  var kiln = kiln_with([at(:vase, 0, 100, 100), at(:teapot, 1, 100, 100)])
+  kiln.swap(2, :jug, 0)
+  expect kiln.load.keys().sorted() == [1, 2] and kiln.load[2] == at(:jug, 0, 100, 100)
+}
+
+test "a swap is refused if either pot wouldn't fit, and then neither moves" {
+  before = kiln_with([
+    at(:mug, 0, 55, 55),
+    at(:mug, 0, 200, 215),
+    at(:mug, 0, 320, 215),
+    at(:vase, 1, 100, 100),
+    at(:jug, 1, 300, 100),
+    at(:bowl, 0, 300, 75),
+  ])
+  (first, second, misfit) = each((0, 5, Misfit.off_shelf), (1, 5, :overlaps), (2, 4, :too_tall))
+  (id, other) = each((first, second), (second, first))
+  var kiln = copy before
+  expect kiln.swap_misfit(id, before.load[id].form, other) == misfit
+  expect kiln.swap(id, before.load[id].form, other) fails _
+  expect kiln == before
+}
+
 test "thinner shelves leave the pots where they are, with more room above" {
   var kiln = Kiln()
   kiln.place(1, at(:vase, 1, 100, 100))

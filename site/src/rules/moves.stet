@@ -13,6 +13,7 @@ pub type Move =
   | throw(Pot)
   | accept(owner: Neighbor, count: Int)
   | place(id: Int, spot: Spot)
+  | swap(id: Int, other: Int)
   | take_out(id: Int)
   | unpack
   | pack_the_rest
@@ -85,6 +86,7 @@ fn apply(edit studio: Studio, move: Move) {
     :throw(pot) => studio.throw(pot)
     :accept(owner, count) => studio.accept(owner, count)
     :place(id, spot) => studio.place(id, spot)
+    :swap(id, other) => studio.swap(id, other)
     :take_out(id) => studio.take_out(id)
     :unpack => studio.unpack()
     :pack_the_rest => if studio.crew != :alone { pack_the_rest(edit studio) }

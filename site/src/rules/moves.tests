@@ -5,6 +5,7 @@ import ./pots { Form }
 import ./saves { read_save }
 import ./studio { Equipment, studio_with, with_trust }
 import ./trust { Trust }
+import ./warnings { careless_studio }
 import ./week { Offer }
 
 type Small = Int where 0 <= it <= 20
@@ -16,6 +17,7 @@ type Step =
   | buy_and_throw(Pot)
   | upgrade(pick: Small)
   | stand(pick: Small, shelf: Small, x: Small, y: Small)
+  | swap(pick: Small, other: Small)
   | take_out(pick: Small)
   | ask_apprentice
   | unpack
@@ -42,6 +44,10 @@ fn as_moves(studio: Studio, step: Step) -> List<Move> {
       }
 
       [:place(id, spot)]
+    }
+    :swap(pick, other) => {
+      id = studio.pots.keys().reversed().get(pick % 8) else return []
+      [:swap(id, kiln.load.keys().get(other % 4) else return [])]
     }
     :take_out(pick) => [:take_out(kiln.load.keys().get(pick) else return [])]
     :ask_apprentice => [:pack_the_rest]
@@ -144,6 +150,59 @@ test "taking one pot out leaves the others where they stand" {
   }
 
   expect studio.kiln.load.map((id, placed) => (id, placed.spot)) == [(1, spot)]
+}
+
+test "a swap needs a pot that's here, and another that's packed" {
+  var studio = Studio()
+  studio.place(1, Spot { shelf: 0, x: 100, y: 100 })
+  before = copy studio
+  (id, other) = each((1, 1), (1, 2), (2, 3), (99, 1), (1, 99))
+  expect not make_move(edit studio, :swap(id, other)) and studio == before
+}
+
+// The rules of the kiln, written out plainly for pots that stand at these spots.
+fn would_fit(studio: Studio, spots: Map<Int, Spot>) -> Bool {
+  (chamber, shelving) = (studio.kiln.chamber, studio.kiln.shelving)
+  var heights = List.filled(shelving.count, 0)
+  for id, spot in spots {
+    form = studio.pots[id].form
+    heights[spot.shelf] = max(heights[spot.shelf], form.height)
+    margins: List<Int> = [spot.x, spot.y, chamber.width - spot.x, chamber.depth - spot.y]
+    if margins.any(margin => margin < form.radius) { return false }
+    for other, beside in spots {
+      if other == id or beside.shelf != spot.shelf { continue }
+      reach = form.radius + studio.pots[other].form.radius
+      if (spot.x - beside.x).pow(2) + (spot.y - beside.y).pow(2) < reach.pow(2) { return false }
+    }
+  }
+
+  heights.sum() + shelving.count * shelving.thickness <= chamber.height
+}
+
+fn spots_in(studio: Studio) -> Map<Int, Spot> {
+  Map.of(studio.kiln.load.keys(), id => (id, studio.kiln.load[id].spot))
+}
+
+test "any two pots trade places if they'd fit, and otherwise nothing moves" (
+  equipment: Equipment,
+  seed: Int,
+  is_crowded: Bool,
+  pick: u8,
+) {
+  var before = careless_studio(equipment, seed)
+  if is_crowded { pack_the_rest(edit before) }
+  (spots, id) = (spots_in(before), before.pots.keys()[pick % before.pots.size])
+  for other, there in spots {
+    if other == id { continue }
+    var traded = copy spots, studio = copy before
+    if spots.get(id) is some(here) { traded[other] = here } else { _ = traded.swap_remove(other) }
+    traded[id] = there
+    fits = would_fit(before, traded)
+    expect make_move(edit studio, :swap(id, other)) == fits
+    expect spots_in(studio) == if fits { traded } else { spots }
+    expect (studio.pots, studio.ledger, studio.cash())
+      == (before.pots, before.ledger, before.cash())
+  }
 }
 
 // Buys what upgrades it can afford, and then takes in and throws whatever the apprentice can pack.

@@ -282,6 +282,13 @@ pub fn Studio.place(edit self, id: Int, spot: Spot) {
   @kiln.place(id, Placed { form: pot.form, spot })
 }
 
+// Has a pot, from the bench or the kiln, trade places with an `other` that's in the kiln.
+pub fn Studio.swap(edit self, id: Int, other: Int) {
+  pot = @pots.get(id) else fail Refusal.gone
+  if id == other or not @kiln.load.has(other) { fail Refusal.gone }
+  @kiln.swap(id, pot.form, other)
+}
+
 pub fn Studio.take_out(edit self, id: Int) { @kiln.remove(id) }
 
 pub fn Studio.unpack(edit self) { @kiln.unload() }
