@@ -3,7 +3,7 @@
 import ./game
 import ./rules/bench { piles }
 import ./rules/heat { HeatMap }
-import ./rules/kiln { Kiln, Spot }
+import ./rules/kiln { Kiln, Misfit, Spot }
 import ./rules/outlook { Outlook }
 import ./rules/packing { Landing, land }
 import ./rules/pots { Pot }
@@ -14,11 +14,30 @@ pub var held: Int? = none
 // Where on the shelf the pointer or the arrow keys are aiming.
 var aim: (Int, Int)? = none
 
+// After Swap is pressed, the player is choosing a packed pot. `refused` is the last that they
+// tried.
+type Mode = packing | choosing(refused: Int?)
+
+var mode = Mode.packing
+
 // Undo or another tab can take away the shelf that was chosen.
 pub live shelf = @chosen_shelf.clamp(0, game.studio.kiln.shelving.count - 1)
 
 pub live pot: Pot? = if @held is some(id) { game.studio.pots.get(id) } else { none }
-pub live landing = find_landing()
+pub live landing = if @is_choosing { none } else { find_landing() }
+
+pub live can_swap = @pot is not none and game.studio.kiln.load.any((id, _) => @held != id)
+pub live is_choosing = @mode != :packing
+
+// The pot that the held one couldn't trade places with, and why, for as long as that's still so.
+pub live refusal = find_refusal()
+
+// "Unpack all" or another tab can leave nothing to swap.
+task stop_choosing {
+  run while @is_choosing and not @can_swap
+
+  @mode = :packing
+}
 
 // The kiln as it would be with the held pot set down.
 pub live kiln = preview()
@@ -27,6 +46,12 @@ pub live heat_map = HeatMap(@kiln, game.studio.burner, game.studio.week.draft, @
 fn find_landing() -> Landing? {
   (x, y) = try @aim
   land(game.studio.kiln, try @held, (try @pot).form, Spot { shelf: @shelf, x, y })
+}
+
+fn find_refusal() -> (Int, Misfit)? {
+  :choosing(some(other)) = @mode else return none
+  if not game.studio.kiln.load.has(other) { return none }
+  (other, try game.studio.kiln.swap_misfit(try @held, (try @pot).form, other))
 }
 
 fn preview() -> Kiln {
@@ -49,10 +74,14 @@ pub fn show_shelf(index: Int) {
 
 pub fn pick_up(id: Int) {
   @held = id
+  @mode = :packing
   @aim = game.studio.kiln.load.get(id).map(placed => (Int(placed.spot.x), Int(placed.spot.y)))
 }
 
-pub fn let_go() { @held = none }
+pub fn let_go() {
+  @held = none
+  @mode = :packing
+}
 
 // The aim stops where the held pot meets a wall, so that the next nudge starts from there.
 pub fn aim_at(x: Int, y: Int) {
@@ -74,6 +103,17 @@ pub fn set_down() {
   (some(id), some(found)) = (@held, @landing) else return
   alike = piles(game.studio).filter(pile => pile.ids.has(id)).flat_map(pile => copy pile.ids)
   if game.play(:place(id, found.placed.spot)) { @held = alike.first_where(other => other != id) }
+}
+
+pub fn toggle_swap() {
+  @mode = if @can_swap and not @is_choosing { :choosing(none) } else { :packing }
+}
+
+// Has the held pot trade places with this one. If they can't, the player goes on choosing.
+pub fn swap_with(other: Int) {
+  id = @held else return
+  if other == id { return }
+  if game.play(:swap(id, other)) { let_go() } else { @mode = :choosing(other) }
 }
 
 pub fn put_on_bench() {

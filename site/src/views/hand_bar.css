@@ -9,9 +9,16 @@
 }
 
 p { flex: 1; font-size: 0.85rem; line-height: 1.3 }
-button { flex: none }
+.choices { display: flex; flex: none; gap: 0.5rem }
+button[aria-pressed="true"] { background: var(--primary); color: var(--primary-foreground) }
 
-/* The bench mustn't jump when a longer sentence appears. */
-@media (width < 46rem) {
-  .hand-bar { min-height: 5.25rem }
+/* Neither the bench nor the buttons may jump when a longer sentence appears. */
+@container (width < 36rem) {
+  .hand-bar { flex-direction: column; align-items: stretch; gap: 0.25rem; min-height: 5.25rem }
+  p { align-content: center }
+  .choices { justify-content: end }
+}
+
+@container (width < 24rem) {
+  .hand-bar { min-height: 6.5rem }
 }

@@ -1,6 +1,7 @@
 // The line under the shelf, which says what would become of the pot in hand, or what to do next.
 import ../game
 import ../hand
+import ../rules/kiln { Misfit }
 import ../rules/packing { Landing }
 import ../rules/pots { Pot }
 import ../rules/studio { bag_price }
@@ -13,13 +14,23 @@ pub view HandBar() {
         <strong>
           "{pot_title(pot, game.studio.ledger.terms(id))}, best at {pot.glaze.ideal}°. "
         </strong>
-        {advice(pot, hand.landing)}
+        if hand.is_choosing { {swap_advice(hand.refusal?.1)} } else { {advice(pot, hand.landing)} }
       } else {
         {next_step()}
       }
     </p>
     if hand.pot is not none {
-      <button class="small" on.click={hand.put_on_bench()}>"Back to the bench"</button>
+      <div class="choices">
+        <button
+          class="small"
+          aria-pressed={hand.is_choosing}
+          disabled={not hand.can_swap}
+          on.click={hand.toggle_swap()}
+        >
+          "Swap"
+        </button>
+        <button class="small" on.click={hand.put_on_bench()}>"Back to the bench"</button>
+      </div>
     }
   </div>
 }
@@ -50,6 +61,13 @@ fn next_step() -> Text {
   }
 
   "Everything is packed. Move any pot that you’re unsure of, and light the fire."
+}
+
+table swap_advice(misfit: Misfit?) -> Str {
+  none             => "Choose a packed pot to swap it with, on any shelf."
+  some(:off_shelf) => "Can’t swap: a pot would hang over the edge. Choose another."
+  some(:overlaps)  => "Can’t swap: two pots would overlap. Choose another."
+  some(:too_tall)  => "Can’t swap: the stack would hit the roof. Choose another."
 }
 
 fn advice(pot: Pot, landing: Landing?) -> Text {

@@ -1,4 +1,4 @@
-.shelves { padding-block: 0.25rem 0.6rem }
+.shelves { container-type: inline-size; padding-block: 0.25rem 0.6rem }
 .shelves :global([role="tab"]) { height: auto; padding-block: 0.4rem }
 .shelves :global([role="tabpanel"]) { margin: 0; padding: 0 }
 .shelf-tab { display: grid; min-width: 4.4rem; line-height: 1.2; text-align: start }

@@ -5,9 +5,12 @@
 
 .standing { cursor: grab; outline: none }
 .holding, .holding .standing { cursor: grabbing }
+.choosing, .choosing .lifted { cursor: default }
+.choosing .standing:not(.lifted) { cursor: pointer }
 .lifted { opacity: 0.35 }
 
 #shelf:not(.holding) .standing:hover,
+.choosing .standing:not(.lifted):hover,
 .standing:focus-visible { --reach-edge: #fff; --reach-width: 5 }
 
 .held { --reach-edge: #fff; --reach-width: 3; opacity: 0.88; pointer-events: none }

@@ -30,6 +30,7 @@ pub view ShelfPlan() {
   <svg
     id="shelf"
     class.holding={hand.pot is not none}
+    class.choosing={hand.is_choosing}
     viewBox="{-firebox} {-wall} {width} {depth}"
     role="application"
     aria-label="Shelf {hand.shelf + 1} from above"
@@ -62,19 +63,19 @@ view StandingPot(id: Int, spot: Spot) {
   <g
     class="standing"
     class.lifted={hand.held == id}
+    class.misfit={hand.refusal?.0 == id}
     transform="translate({spot.x} {spot.y})"
     role="button"
     tabindex="0"
     aria-label="{pot_title(pot, terms)} at {outlook_text(pot, outlook)}"
     on.keydown.enter={keys.pick_up(id)}
     on.keydown.space.prevent={keys.pick_up(id)}
-    on.pointerdown={pot_drag.press(id, event)}
+    on.pointerdown={if not hand.is_choosing { pot_drag.press(id, event) }}
     on.click={
-      // With a pot in hand, the click goes on to the shelf and sets that one down beside this.
-      if hand.pot is none {
-        event.stop_propagation()
-        keys.pick_up(id)
-      }
+      // Unless it's to be swapped, a pot in hand is set down beside this one by the shelf's click.
+      if hand.pot is not none and not hand.is_choosing { return }
+      event.stop_propagation()
+      if hand.is_choosing { hand.swap_with(id) } else { keys.pick_up(id) }
     }
   >
     <Footprint pot={pot} owner={terms?.owner} outlook={outlook}/>
