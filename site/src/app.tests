@@ -32,6 +32,13 @@ test "the help gives the six rules of trust" {
   expect tab.count(css("#trust-rules li")) == 6 and tab.is_visible("They’re wary: up 1.")
 }
 
+test "the help says how to swap two pots, and lists the key" {
+  tab = open_tab("/")
+  for button in ["How to play", "Swapping two pots", "Keys"] { tab.click(button) }
+  expect tab.has_text(css("#swap-rules"), "Hold a pot, press Swap, and choose a packed pot")
+  expect tab.is_visible("Swap it with a packed pot")
+}
+
 test "a new game has to be confirmed" {
   tab = open_tab("/")
   for button in ["Buy 10 kg, $10", "How to play", "New game", "Cancel"] { tab.click(button) }

@@ -7,10 +7,17 @@ pub type Action =
   | nudge(x: Int, y: Int)
   | set_down
   | climb(shelves: Int)
+  | swap
   | let_go
   | to_bench
   | undo
   | redo
+
+// While the player is choosing a pot to swap with, these also work from a pot that has the focus.
+pub const between_shelves: List<Command<Action>> = [
+  Command { id: :climb(1), label: "The shelf above", keys: "pageup" },
+  Command { id: :climb(-1), label: "The shelf below", keys: "pagedown" },
+]
 
 // These only work while the shelf has the focus, since the other controls need the same keys.
 pub const on_shelf: List<Command<Action>> = [
@@ -19,11 +26,10 @@ pub const on_shelf: List<Command<Action>> = [
   Command { id: :nudge(0, -10), label: "Toward the back", keys: "up" },
   Command { id: :nudge(0, 10), label: "Toward the front", keys: "down" },
   Command { id: :set_down, label: "Pick up or set down", keys: "enter" },
-  Command { id: :climb(1), label: "The shelf above", keys: "pageup" },
-  Command { id: :climb(-1), label: "The shelf below", keys: "pagedown" },
-]
+] + between_shelves
 
 pub const anywhere: List<Command<Action>> = [
+  Command { id: :swap, label: "Swap it with a packed pot", keys: "s" },
   Command { id: :let_go, label: "Leave the pot as it was", keys: "escape" },
   Command { id: :to_bench, label: "Put it on the bench", keys: "backspace" },
   Command { id: :undo, label: "Undo", keys: "mod+z" },
@@ -40,6 +46,7 @@ pub fn press(event: KeyEvent, commands: [Command<Action>]) {
     :nudge(x, y) => hand.nudge(x, y)
     :set_down => hand.set_down()
     :climb(shelves) => hand.show_shelf(hand.shelf + shelves)
+    :swap => toggle_swap()
     :let_go => hand.let_go()
     :to_bench => hand.put_on_bench()
     :undo => hand.undo()
@@ -52,4 +59,20 @@ pub fn pick_up(id: Int) {
   hand.pick_up(id)
   hand.nudge(0, 0)
   Window.focus("shelf")
+}
+
+// From the shelf, Tab leads to the pots that can be chosen.
+pub fn toggle_swap() {
+  if not hand.can_swap { return }
+  hand.toggle_swap()
+  Window.focus("shelf")
+}
+
+// Picks up a packed pot, unless the player is choosing one to swap with.
+pub fn choose(id: Int) {
+  if not hand.is_choosing { return pick_up(id) }
+  hand.swap_with(id)
+
+  // The pot that had the focus has moved, perhaps out of sight.
+  if not hand.is_choosing { Window.focus("shelf") }
 }

@@ -72,6 +72,43 @@ test "a swap makes two seconds into prizes, is one step of Undo, and is saved" {
   expect tab.texts(css("#cash")) == ["$18"]
 }
 
+test "by keys alone, a swap wins a neighbor's trust, and doesn't ask before it makes a second" {
+  tab = open_tab("/")
+  take_pieces(tab, "Tomo", 1)
+  pack(tab, "Tomo’s tenmoku mug", [(55, 245)])
+  pack(tab, "Celadon mug", [(190, 55)])
+  tab.press_in(css(".standing", showing: "Tomo"), "enter")
+  to_swap: List<Text> = each(["s"], ["tab", "tab", "tab", "enter"])
+  for key in to_swap + ["tab", "tab", "enter"] { tab.press(key) }
+  expect standing(tab) == [
+    "Celadon mug at 1278°, too hot: a second (55 245)",
+    "Tomo’s tenmoku mug at 1268°: prize (190 55)",
+  ]
+  expect is_hand_empty(tab) and tab.is_focused(css("#shelf"))
+  for button in ["Fire 2 pots", "Open the kiln"] { tab.click(button) }
+  expect tab.texts(css(".rack strong")) == ["$7", "$16"]
+  expect tab.texts(css(".trust-changes strong")) == ["Tomo 5 → 7"]
+  tab.click("On to week 2")
+  expect tab.texts(css("#cash")) == ["−$7"]
+}
+
+test "while choosing, the keys change shelves, and set nothing down until S is pressed again" {
+  tab = open_tab("/")
+  tab.press_in(pile("Honey mug"), "enter")
+  tab.press("s")
+  expect not is_choosing(tab)
+  for key in ["enter", "s", "pageup", "right", "enter"] { tab.press(key) }
+  expect is_choosing(tab) and shelves(tab) == ["1 pot, 10 cm", "empty", "empty"]
+  for key in ["s", "enter"] { tab.press(key) }
+  expect tab.attribute(css(".standing"), "transform") == "translate(220 150)"
+
+  // Page Down works from a pot too, and the focus comes back to the shelf when that pot goes.
+  tab.press_in(pile("Cobalt mug"), "enter")
+  for key in ["s", "tab", "pagedown", "tab", "space"] { tab.press(key) }
+  expect standing(tab)[0].starts_with("Cobalt mug") and is_hand_empty(tab)
+  expect shelves(tab) == ["1 pot, 10 cm", "1 pot, 10 cm", "empty"]
+}
+
 test "a pot from the bench sends the other there, and the next of its pile isn't picked up" {
   tab = open_tab("/")
   take_pieces(tab, "Inés", 1)

@@ -1,6 +1,7 @@
 // The line under the shelf, which says what would become of the pot in hand, or what to do next.
 import ../game
 import ../hand
+import ../keys
 import ../rules/kiln { Misfit }
 import ../rules/packing { Landing }
 import ../rules/pots { Pot }
@@ -25,7 +26,7 @@ pub view HandBar() {
           class="small"
           aria-pressed={hand.is_choosing}
           disabled={not hand.can_swap}
-          on.click={hand.toggle_swap()}
+          on.click={keys.toggle_swap()}
         >
           "Swap"
         </button>

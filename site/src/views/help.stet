@@ -31,6 +31,10 @@ pub view Help(on.close) {
     </p>
     <Steps/>
     <GradeChart/>
+    <details id="swap-rules">
+      <summary>"Swapping two pots"</summary>
+      <SwapRules/>
+    </details>
     <details id="trust-rules">
       <summary>"Trust and offers"</summary>
       <TrustRules/>
@@ -60,7 +64,7 @@ view Steps() {
     <li>
       <strong>"Pack. "</strong>
       "Click or drag pots onto the shelves. The tallest pot sets a shelf’s height, and lifts the "
-      "shelves above it into cooler air."
+      "shelves above it into cooler air. Swap has the pot in your hand trade places with another."
     </li>
     <li>
       <strong>"Fire. "</strong>
@@ -72,6 +76,22 @@ view Steps() {
       "Spend the profit on thinner shelves, better burners, more hands and a larger kiln."
     </li>
   </ol>
+}
+
+view SwapRules() {
+  <p>
+    "Hold a pot, press Swap, and choose a packed pot on any shelf. Each takes exactly the other’s "
+    "place, so if yours came from the bench, the other goes there. It’s free, and Undo takes it "
+    "back. To go on packing instead, press Swap again."
+  </p>
+  <p>
+    "Nothing slides to make room, so a swap is refused if a pot would overlap another, hang over "
+    "the edge, or lift the stack into the roof."
+  </p>
+  <p>
+    "By keys, press S, change shelves with Page Up and Page Down, Tab to the other pot, and press "
+    "Enter."
+  </p>
 }
 
 view TrustRules() {

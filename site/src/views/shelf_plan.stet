@@ -35,7 +35,10 @@ pub view ShelfPlan() {
     role="application"
     aria-label="Shelf {hand.shelf + 1} from above"
     tabindex="-1"
-    on.keydown={if event.target_is_self { keys.press(event, keys.on_shelf) }}
+    on.keydown={
+      if hand.is_choosing { return keys.press(event, keys.between_shelves) }
+      if event.target_is_self { keys.press(event, keys.on_shelf) }
+    }
     on.pointermove={aim_at_pixel(event.x, event.y, event.width)}
     on.touchmove={if pot_drag.is_dragging { event.prevent_default() }}
     on.pointerleave={if not pot_drag.is_dragging { hand.aim_away() }}
@@ -68,14 +71,14 @@ view StandingPot(id: Int, spot: Spot) {
     role="button"
     tabindex="0"
     aria-label="{pot_title(pot, terms)} at {outlook_text(pot, outlook)}"
-    on.keydown.enter={keys.pick_up(id)}
-    on.keydown.space.prevent={keys.pick_up(id)}
+    on.keydown.enter={keys.choose(id)}
+    on.keydown.space.prevent={keys.choose(id)}
     on.pointerdown={if not hand.is_choosing { pot_drag.press(id, event) }}
     on.click={
       // Unless it's to be swapped, a pot in hand is set down beside this one by the shelf's click.
       if hand.pot is not none and not hand.is_choosing { return }
       event.stop_propagation()
-      if hand.is_choosing { hand.swap_with(id) } else { keys.pick_up(id) }
+      keys.choose(id)
     }
   >
     <Footprint pot={pot} owner={terms?.owner} outlook={outlook}/>
