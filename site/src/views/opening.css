@@ -51,6 +51,7 @@ h3 { margin-top: 0.6rem; color: var(--muted-foreground); font-size: 0.9rem }
   font-size: 2.3rem;
 }
 
+.rack strong { white-space: nowrap }
 .grade { padding-inline: 0.3rem; border-radius: 1rem; font-size: 0.7rem; white-space: nowrap }
 .grade-prize { background: #ffd766; color: #4a2c00; font-weight: 700 }
 .grade-second, .grade-waster, .loss { color: var(--loss) }
@@ -78,4 +79,9 @@ small { color: var(--muted-foreground); font-size: 0.7rem }
 
 @media (width < 46rem) {
   .trust-changes, .racks { padding-inline: 0.75rem }
+}
+
+/* Beside the button, the accounts would have no room for a label and its sum. */
+@media (width < 22rem) {
+  .reckoning { grid-template-columns: 100%; gap: 0.5rem }
 }

@@ -1,8 +1,10 @@
 import test_tabs { BrowserTab, css, open_tab, wait }
 import ../player { go_to, open_with, pack, show_shelf, studio_with_cash }
 import ../rules/apprentice { pack_the_rest }
+import ../rules/ledger { Terms }
 import ../rules/pots { Glaze, Pot }
-import ../rules/studio { Studio }
+import ../rules/studio { Studio, with_offers }
+import ../rules/week { Offer, Week }
 
 with test_tabs
 
@@ -90,6 +92,34 @@ fn hill_kiln_with(mugs: Int) -> Studio {
   pack_the_rest(edit studio)
   for id in studio.kiln.load.keys()[mugs..] { studio.take_out(id) }
   studio
+}
+
+test "on a narrow phone, each sum is on one line, and nothing overlaps or is cut off" {
+  set_time_limit(120s)
+  var studio = hill_kiln_with(1)
+  studio = with_offers(studio, Week.first().offers.map(offer => Offer {
+    ..offer,
+    count: 12,
+    terms: Terms { ..offer.terms, due: studio.week.number },
+  }))
+
+  for offer in copy studio.week.offers { studio.accept(offer.terms.owner, offer.count) }
+  tab = open_with(studio)
+  tab.resize(320, 568)
+  for button in ["Fire 1 pot", "Go ahead and pay", "Open the kiln"] { tab.click(button) }
+  expect tab.texts(css(".opening dd"))[2..4] == ["−$2,700", "−$420"]
+
+  (dialog, button) = (tab.bounding_box(css(".opening")), tab.bounding_box("On to week 3"))
+  for row in 1..=5 {
+    label = tab.bounding_box(css(".opening dl > :nth-child({row}) dt"))
+    sum = tab.bounding_box(css(".opening dl > :nth-child({row}) dd"))
+    expect sum.height < 32.0 and label.height < 32.0
+    expect label.x + label.width <= sum.x and sum.x + sum.width <= dialog.x + dialog.width
+    expect sum.x + sum.width <= button.x or sum.y + sum.height <= button.y
+  }
+
+  expect button.x + button.width <= 320.0 and button.y + button.height <= 568.0
+  expect not tab.overflows_horizontally(css(".opening"))
 }
 
 test "sixty good pots win the game, and fifty-nine don't" {
