@@ -105,7 +105,9 @@ pub fn set_down() {
   if game.play(:place(id, found.placed.spot)) { @held = alike.first_where(other => other != id) }
 }
 
-pub fn toggle_swap() { @mode = if @is_choosing { :packing } else { :choosing(none) } }
+pub fn toggle_swap() {
+  @mode = if @is_choosing { :packing } else { :choosing(none) }
+}
 
 // Has the held pot trade places with this one. If they can't, the player goes on choosing.
 pub fn swap_with(other: Int) {

@@ -132,17 +132,45 @@ pub fn Kiln.remove(edit self, id: Int) {
   @load.swap_remove(id)
 }
 
+// Whether each of these two has just the place that the other had, and nothing else has moved.
+pub spec fn Kiln.is_swap_of(self, before: Kiln, id: Int, other: Int) -> Bool {
+  @chamber == before.chamber
+    and @shelving == before.shelving
+    and @load.get(id)?.spot == before.load.get(other)?.spot
+    and @load.get(other)?.spot == before.load.get(id)?.spot
+    and every third: Int {
+      third == id or third == other or @load.get(third) == before.load.get(third)
+    }
+}
+
+// Whether a kiln can hold the swapped pots at all. Every Kiln keeps the rules at the top of this
+// file.
+pub spec fn Kiln.has_room_to_swap(self, id: Int, form: Form, other: Int) -> Bool {
+  any wanted: Kiln {
+    wanted.is_swap_of(self, id, other)
+      and wanted.load.get(id)?.form == form
+      and (not @load.has(id) or wanted.load.get(other)?.form == @load.get(other)?.form)
+  }
+}
+
 // Stands a pot where the `other` one is, and that one where the first was, which may be outside the
 // kiln. Both are lifted before either is set down, so it only matters how they end up.
 pub fn Kiln.swap(edit self, id: Int, form: Form, other: Int) {
   require id != other and @load.has(other)
+  claim succeeds == (old self).has_room_to_swap(id, form, other)
+  claim if fails { identical(self, old self) } else { @is_swap_of(old self, id, other) }
 
   there = @load[other]
   var kiln = copy self
   kiln.remove(id)
   kiln.remove(other)
+  proof part_leaves_room(kiln, id, Placed { form, spot: there.spot })
   kiln.place(id, Placed { form, spot: there.spot })
-  if @load.get(id) is some(here) { kiln.place(other, Placed { ..there, spot: here.spot }) }
+  if @load.get(id) is some(here) {
+    proof part_leaves_room(kiln, other, Placed { ..there, spot: here.spot })
+    kiln.place(other, Placed { ..there, spot: here.spot })
+  }
+
   self = kiln
 }
 
@@ -223,6 +251,20 @@ proof fn still_fits(from: Kiln, to: Kiln, id: Int, placed: Placed) {
   }
 
   prove to.is_clear(id, placed)
+}
+
+// A pot fits if any kiln like this one holds both it and all that's here.
+proof fn part_leaves_room(part: Kiln, id: Int, placed: Placed) {
+  claim every whole: Kiln {
+    if whole.chamber == part.chamber
+        and whole.shelving == part.shelving
+        and whole.load.get(id) == placed
+        and (every other, it in part.load { whole.load.get(other) == it }) {
+      part.misfit(id, placed) is none
+    }
+  } by {
+    still_fits(whole, part, id, placed)
+  }
 }
 
 proof fn same_stack(a: Kiln, b: Kiln, count: Int) {

@@ -42,6 +42,13 @@ pub fn make_move(edit studio: Studio, move: Move) -> Bool {
   claim if result { studio.cash() == old studio.cash() - cost(move) }
   claim studio.cash() >= min(0, old studio.cash())
 
+  // A swap is made whenever the pots would fit, and it changes nothing but their two places.
+  claim if move is :swap(id, other) {
+    result == (old studio).can_swap(id, other)
+      and studio.is_repacking_of(old studio)
+      and (not result or studio.kiln.is_swap_of(old studio.kiln, id, other))
+  }
+
   apply(edit studio, move) catch _ { return false }
   true
 }

@@ -282,8 +282,19 @@ pub fn Studio.place(edit self, id: Int, spot: Spot) {
   @kiln.place(id, Placed { form: pot.form, spot })
 }
 
+pub spec fn Studio.can_swap(self, id: Int, other: Int) -> Bool {
+  id != other
+    and @kiln.load.has(other)
+    and @pots.get(id) is some(pot)
+    and @kiln.has_room_to_swap(id, pot.form, other)
+}
+
 // Has a pot, from the bench or the kiln, trade places with an `other` that's in the kiln.
 pub fn Studio.swap(edit self, id: Int, other: Int) {
+  claim succeeds == (old self).can_swap(id, other)
+  claim if fails { identical(self, old self) } else { @kiln.is_swap_of(old @kiln, id, other) }
+  claim @is_repacking_of(old self)
+
   pot = @pots.get(id) else fail Refusal.gone
   if id == other or not @kiln.load.has(other) { fail Refusal.gone }
   @kiln.swap(id, pot.form, other)
