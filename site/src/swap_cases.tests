@@ -7,6 +7,7 @@ import ./player {
 import ./rules/kiln { Spot }
 import ./rules/pots { Form, Pot }
 import ./rules/studio { Studio }
+import ./views/opening { hill_kiln_with }
 
 with test_tabs
 
@@ -230,6 +231,21 @@ test "a swap that wouldn't fit moves nothing and says why, and another pot can b
   show_shelf(tab, 2)
   click_shelf(tab, 300, 100)
   expect is_hand_empty(tab) and tab.stored(:local, "one-full-kiln") != saved
+}
+
+test "in a crowded hill kiln, a swap between the lowest and highest pots moves no other" {
+  set_time_limit(120s)
+  before = hill_kiln_with(80)
+  by_shelf = before.kiln.load.into_list().sorted_by(((_, placed)) => placed.spot.shelf)
+  ((low_id, low), (high_id, high)) = (by_shelf[0], by_shelf[79])
+  tab = open_with(before)
+  pick_up_to_swap(tab, low.spot.x, low.spot.y)
+  show_shelf(tab, high.spot.shelf + 1)
+  click_shelf(tab, high.spot.x, high.spot.y)
+  var expected = copy before.kiln.load
+  expected[low_id] = high
+  expected[high_id] = low
+  expect json.decode<Studio>(tab.stored(:local, "one-full-kiln") else "").kiln.load == expected
 }
 
 test "a click that slips still swaps, and doesn't drag the pot" {

@@ -78,7 +78,7 @@ test "a double click ends only one week" {
 }
 
 // A hill kiln that holds this many mugs, all in good heat.
-fn hill_kiln_with(mugs: Int) -> Studio {
+pub fn hill_kiln_with(mugs: Int) -> Studio {
   var studio = studio_with_cash(9000)
   while studio.upgrades().first() is some(upgrade) { studio.upgrade(upgrade) }
   while studio.pots.size < 100 {
