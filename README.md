@@ -44,8 +44,8 @@ any shelf. It's disabled when no other pot is packed.
 - **Each takes exactly the other's shelf and center,** whatever their forms, glazes or owners. If the
   held pot came from the bench, the other goes there. Nothing slides, no other pot changes its place,
   and no pot changes its form, glaze, owner or terms. Afterward your hand is empty.
-- **It's free, and doesn't ask first,** even if it worsens a grade. It's one step of Undo, and is saved
-  like any other move.
+- **It's free, and doesn't ask first,** even if it worsens a grade. Like any other move, it can change
+  a shelf's height, and so the heat of those above. It's one step of Undo, and is saved.
 - **It's refused** if, with both pots moved, one would overlap another pot or hang over an edge, or the
   stack would hit the roof. Nothing changes, the line under the shelf says why, and you can choose
   again.
@@ -123,6 +123,14 @@ don't show that the page never panics. They take the tables of sizes, prices and
   that shelf or the roof.
 - Proved: an upgrade that's paid for is fitted, and leaves every pot in its place on its shelf.
 - Only tested: that a pot which fits is let in, and that one slides to the nearest gap.
+
+**A swap moves its two pots, and no others** (kiln.stet, studio.stet, moves.stet).
+- Proved: each takes exactly the other's shelf and center, or its place on the bench. Every other pot
+  keeps its place, and nothing outside the kiln changes: no form, glaze, owner, terms or cash.
+- Proved: any pot can be swapped with any other that's packed, just when the kiln would then keep the
+  rules above. A swap that's refused changes nothing.
+- Only tested: the choosing, by mouse, touch and keys, and the reason that's given for a refusal. So
+  is that a swap is one step of Undo, and is saved.
 
 **A pot's grade follows from its glaze and the heat where it stood** (pots.stet, heat.stet,
 firing.stet, apprentice.stet).
