@@ -114,105 +114,114 @@ could make it one, and otherwise *safe*.
 
 ## The rules, and what's proved
 
-The rules are in site/src/rules, which has no vars or views. The proofs cover calls that return, and
-don't show that the page never panics. They take the tables of sizes, prices and heats as given.
+The rules are in site/src/rules, which has no vars or views. A *move* is buying, throwing, taking an
+offer or packing. Undo, Redo and New game aren't moves, and no proof covers them.
+
+These gaps apply to every rule below:
+- **The page is only tested:** its figures and drawings, dragging, touch, keys, saving, reloads and two
+  tabs at once. So is that each button and move calls the right rule, and goes ahead when it should.
+- **The forecast is only tested,** against a plain model, for every kiln, shelving and burner. The
+  proofs about grades, warnings, trust and the apprentice all use it, so they wouldn't catch a wrong one.
+- **That all that fits is let in is only tested.** The proofs would still pass if the kiln turned away
+  a pot or a swap that had just enough room.
+- The proofs take the tables of sizes, prices and heats as given. They don't show that the page never
+  panics or hangs.
 
 **Pots never overlap or exceed their shelf's headroom** (kiln.stet).
-- Proved, of every kiln: each footprint is on a shelf, and no point is under two pots. A shelf's
-  headroom is the height of its tallest pot, the next shelf rests just there, and no rim is above
-  that shelf or the roof.
+- Proved: each pot stands wholly on a shelf, and no two overlap. A shelf's headroom is the height of
+  its tallest pot, and the next shelf rests just there. No rim is above that shelf or the roof.
 - Proved: an upgrade that's paid for is fitted, and leaves every pot in its place on its shelf.
-- Only tested: that a pot which fits is let in, and that one slides to the nearest gap.
+- Only tested: that a pot slides to the nearest gap.
 
 **A swap moves its two pots, and no others** (kiln.stet, studio.stet, moves.stet).
 - Proved: each takes exactly the other's shelf and center, or its place on the bench. Every other pot
-  keeps its place, and nothing outside the kiln changes: no form, glaze, owner, terms or cash.
-- Proved: any pot can be swapped with any other that's packed, just when the kiln would then keep the
-  rules above. A swap that's refused changes nothing.
-- Only tested: the choosing, by mouse, touch and keys, and the reason that's given for a refusal. So
-  is that a swap is one step of Undo, and is saved.
+  keeps its place, and nothing else changes: no form, glaze, owner, terms or cash.
+- Proved: any pot can be swapped with any other that's packed, just when the result passes the kiln's
+  own test of what fits. A swap that's refused changes nothing.
+- Only tested: the reason that's given for a refusal.
 
 **A pot's grade follows from its glaze and the heat where it stood** (pots.stet, heat.stet,
 firing.stet, apprentice.stet).
 - Proved: each pot in the kiln is fired at the forecast for its place, plus a drift that's within the
-  burner's limit. The grade goes by how far that is from the glaze's ideal, and a nearer heat never
-  lowers a pot's value. A pot that's forecast to be good, and not at risk, survives any such drift.
-  No move or new week changes a pot's form or glaze.
-- Proved: a shelf loses heat in proportion to how far up its kiln it stands.
-- Proved, with any equipment: what the apprentice packs would come out fine or better at any such
-  drift, and the pots that were there keep their places and their heat. A later move, such as an
-  upgrade, can still change that heat.
-- Only tested: how the heat varies across a shelf, which is compared with a plain model for every
-  kiln, shelving and burner. Also that the apprentice packs anything.
+  burner's limit. Its grade goes by how far that is from the glaze's ideal, and a nearer heat never
+  lowers its value. No move or new week changes a pot's form or glaze.
+- Proved: a pot that's forecast to be safe comes out fine or better, whatever the drift.
+- Proved: a shelf's base heat falls in proportion to how far up the kiln it stands. That the pots on it
+  get cooler too is part of the forecast, and is only tested.
+- Proved: whatever the apprentice packs is safe, and the pots that were there keep their places and
+  their heat. A later move, such as an upgrade, can still change that heat.
 
 **Every neighbor's piece is returned or compensated at the agreed price, exactly once**
 (ledger.stet, report.stet, studio.stet, moves.stet).
-- Proved: from one to all of an offer's pieces can be taken, and no other number. Just that many
-  arrive, each with a loan on the terms that were offered. Just the rest stay on offer, on those
-  terms, and the week's end binds you to none of them.
-- Proved: even if another tab has changed the game, a move takes on a piece only on terms that its
-  player saw, and packs or unpacks only the kiln that they saw. That the page passes in what was on
-  the screen, and that a move goes ahead when it should, are only tested.
-- Proved: a piece is in the studio for just as long as it's unsettled, which is never past its week.
-  It's returned if it came out fine or better, is otherwise compensated, and is never sold. No move
-  or later week changes its terms or its settlement.
+- Proved: you can take from one to all of an offer's pieces. Just that many arrive, on the terms that
+  were offered. The rest stay on offer on those terms, and the week's end binds you to none of them.
+- Proved: a piece stays in the studio until it's settled, which is never later than its week. It's
+  returned if it came out fine or better, and is otherwise compensated. It's never sold, and no move or
+  later week changes its terms or its settlement.
+- Proved: if another tab has changed the game, a move still takes pieces only on terms that you saw,
+  and packs or unpacks only the kiln that you saw. This relies on the page to say what you saw.
+
+**The money adds up** (report.stet, studio.stet, moves.stet).
 - Proved: a week's report has one line for each pot that was fired or piece that was settled, and no
-  others. A piece's line has its owner, and the agreed fee or compensation. One of your own pots gets
-  the market's price or half of it, and a waster gets nothing.
-- Proved: a week's end changes the cash by just those lines, and the wood or the wages. That's the
-  profit in the books. A move costs just its price, never adds to a debt, and changes nothing if it's
-  refused. Over the whole game, the books have just the ledger's fees and compensation.
+  others. A neighbor's piece has its owner, and the agreed fee or compensation. Your own pot gets the
+  market's price or half of it, and a waster gets nothing.
+- Proved: a week's end changes the cash by just those lines, and the wood or the pay for odd jobs. The
+  books have that as the week's profit. Over the whole game, their total for the neighbors is the fees
+  of all returned pieces, less all compensation.
+- Proved: a move costs just its price, never adds to a debt, and changes nothing if it's refused.
 - Proved: a pot can be thrown just when there's clay, glaze and time for it, and it uses them up.
-- Only tested: the market's prices, which pots go at half price, the count of good pots, and that
-  each move calls the right rule.
+- Only tested: the market's prices, which pots go at half price, and the count of good pots that wins
+  the game. So is that it can be won, which a simple player in moves.tests does.
 
 **Trust changes only when a week ends, once, by the six rules** (trust.stet, trust_proof.stet,
 week.stet).
-- Proved: no move changes a trust. A week's end leaves each where the six rules put it, going by the
-  ledger and the real heat. Its report lists just those that changed, once each, with the old figure,
-  the new one and the rule.
+- Proved: no move changes a trust. A week's end applies the six rules, going by the real grades. Its
+  report lists just the trusts that changed, once each, with the old figure, the new one and the rule.
 - Proved: unless a piece of theirs is compensated, only a loyal neighbor's trust falls, and never
-  below 7. Agreed terms never change, as above.
-- Proved: by the new trust, no wary neighbor calls and every loyal one does, with the right number of
-  offers in all. A loyal neighbor's is due next week or the week after, and any other this week or
-  next.
-- Proved: the sum that moves a fee by trust, and rounds it. Only tested: that an offer's fee goes
-  through that sum, and that trust leaves its compensation and its number of pieces alone.
-- Only tested: that the new figure under Neighbors hides the real drift, that a report is the same
-  after a reload, and that older saves load with everyone at 5.
+  below 7.
+- Proved: the next week's offers go by the new trust. No wary neighbor calls, every loyal one does, and
+  so does the right number of friendly ones. A loyal neighbor's pieces are due next week or the week
+  after, and any others this week or next.
+- Proved: the formula for a fee moves it by 10% a point, to the nearest dollar. That offers use this
+  formula is only tested. So is that trust leaves their compensation and number of pieces alone.
+- Only tested: that the new figure under Neighbors doesn't give away the drift, and that older saves
+  load with everyone at 5.
 
 **No compensation comes by surprise** (warnings.stet, apprentice.stet).
-- Proved: each piece that's compensated when a week ends was in that week's warning, with its owner,
-  kind, shelf and price. No more is paid than the warning's two sums.
-- Proved: the warning counts just the neighbors' pieces that are spoiled, at risk, or due and on the
-  bench, each under its own trouble. One sum has those at risk, and the other has the rest.
-- Proved: no due piece that the apprentice packs in their first round ends up out of the kiln.
-- Only tested: that this round packs all that they would if the due pieces were alone on the bench,
-  and that over many loads it costs less than one pot in fifty. A single load can lose more.
-- Only tested: that the page asks before it ends the week, that a yes covers only the game that it
-  was asked about, and that the question hides the real drift. So are the counts in a promise and in
-  the messages.
+- Proved: the warning before a week ends counts just the neighbors' pieces that are spoiled, at risk,
+  or due and on the bench, and says which. It has one total for those at risk, and one for the rest.
+- Proved: each piece that's then compensated was in that warning, with its owner, kind, shelf and
+  price. No more is paid than the two totals together.
+- Only tested: that the page shows this warning and waits for a yes, that a yes counts only if the game
+  hasn't changed since, and that the question doesn't give away the drift. So are the counts in a
+  promise and in the messages.
+- Proved: once the apprentice has packed the due pieces that they can, none of those loses its place in
+  the kiln to the pots that they pack next.
+- Only tested: that the apprentice packs anything at all, and packs every due piece that they would if
+  the due pieces were alone on the bench. Over many test loads, putting those first costs less than one
+  pot in fifty, though a single load can lose more.
 
 **Undo and Redo never bring back a week that's been settled** (site/src/game.stet). This is only
 tested: in one tab, in two, in one that missed another's save, and with the storage full.
 
-**A damaged save is refused** (saves.stet). The page says so, and starts a new game.
-- Checked each time that a save is read, and proved of every move and week: the pots fit the kiln,
-  and the unsettled pieces are in the studio. Clay and glaze aren't negative, and the hours are
-  within the crew's. Fees and compensation are above $0. An offer has 1 to 12 pieces, and is its
-  owner's only one. Each piece is due this week or next, or the week after if its owner is loyal. Each
-  trust is from 0 to 10. The books have each past week once, and the same total for the neighbors as
-  the ledger. The last report lists no pot twice, and its lines add up to that week's sales, rent and
-  compensation.
-- Checked when it's read, and not proved: no number has more than nine digits. That real games stay
-  within this, and that a game within it can be played on without overflow, are only tested.
-- Not checked: that the money or the trust was really earned, the last report's heats, owners and
-  changes of trust, or past weeks' wood, wages, counts of pots and earlier sales.
-- These checks use the tables, so a smaller kiln, fewer hours or a different fame needs a migration.
-
-All that the page shows and does is only tested: its figures and drawings, dragging, touch, keys,
-reloads, and two tabs at once. So is that the game can be won, which a simple player in moves.tests
-does.
+**A save that fails these checks is refused** (saves.stet, studio.stet). The page says so, and starts a
+new game. Damage that passes them goes unnoticed.
+- Checked each time that a save is read, and proved to hold after every move and week:
+  - The pots fit the kiln, and the unsettled pieces are in the studio.
+  - Clay and glaze aren't negative, and the hours are within the crew's.
+  - Fees and compensation are above $0, and each trust is from 0 to 10.
+  - An offer has 1 to 12 pieces, and is its owner's only one.
+  - Each unsettled piece is due this week or next, or the week after if its owner is loyal.
+  - The books have each past week once, and their total for the neighbors matches the settled pieces.
+  - The last report lists no pot twice, and its lines add up to the books' total of that week's sales,
+    rent and compensation.
+- Checked when it's read: no number has more than nine digits. That real games stay within this, and
+  that such a game can be played on without overflow, are only tested.
+- Not checked: that the money or the trust was really earned, or that a held piece's prices are the
+  ones that you agreed. Nor are the last report's heats, owners and changes of trust, or past weeks'
+  wood, odd jobs, counts of pots and sales before the last week's.
+- These checks use the tables. So making a kiln smaller, cutting a crew's hours or changing a kiln's
+  `fame` would refuse old saves, unless they're migrated.
 
 ## Stet's parts
 
