@@ -54,3 +54,7 @@ pub fn take_pieces(tab: BrowserTab, owner: Str, count: Int) {
   tab.type("Pieces to take from {owner}", "{count}")
   tab.click(css(".offer button", showing: owner))
 }
+
+pub fn saved_game(tab: BrowserTab) -> Studio {
+  tab.stored(:local, "one-full-kiln").map(text => json.decode<Studio>(text)) else Studio()
+}

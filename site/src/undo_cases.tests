@@ -1,0 +1,90 @@
+// Undo across reloads and tabs, played on the page.
+import test_tabs { BrowserTab, css, open_tab }
+import ./player { go_to, let_week_pass, open_with, pack, pile, saved_game, shelves }
+import ./rules/studio { Equipment, Studio, studio_with }
+
+with test_tabs
+
+const buy_clay = "Buy 10 kg, $10"
+const take_vase = "Rent to Wren for $85"
+
+fn cash(tab: BrowserTab) -> Text { tab.texts(css("#cash")).join("") }
+
+fn start_new_game(tab: BrowserTab) {
+  for button in ["How to play", "New game", "Start again"] { tab.click(button) }
+}
+
+test "an agreement is taken back after a reload, and nothing is owed for it" {
+  tab = open_tab("/")
+  tab.click(buy_clay)
+  go_to(tab, "Neighbors")
+  tab.click(take_vase)
+  pack(tab, "Wren’s oxblood vase", [(65, 170)])
+  tab.reload()
+  tab.click("Undo")
+  expect shelves(tab)[0] == "empty" and tab.is_visible("Wren’s oxblood vase, 1 on the bench")
+  tab.reload()
+  go_to(tab, "Neighbors")
+  tab.click("Undo")
+  expect tab.is_visible(take_vase) and cash(tab) == "$110"
+  tab.click("Undo")
+  expect cash(tab) == "$120" and tab.is_disabled("Undo")
+  let_week_pass(tab)
+  expect cash(tab) == "$160" and saved_game(tab).trust.of(:wren) == 5 and tab.is_disabled("Undo")
+  tab.reload()
+  expect tab.is_disabled("Undo")
+}
+
+test "one tab takes back both tabs' moves, newest first, but not a game that was replaced" {
+  (first, second) = (open_tab("/"), open_tab("/"))
+  go_to(first, "Neighbors")
+  first.click(take_vase)
+  second.click(buy_clay)
+  first.click("Undo")
+  expect cash(first) == "$120" and not first.is_visible(take_vase)
+  first.click("Undo")
+  go_to(second, "Neighbors")
+  for tab in [first, second] {
+    expect cash(tab) == "$120" and tab.is_visible(take_vase) and tab.is_disabled("Undo")
+  }
+
+  go_to(first, "Wheel")
+  first.click(buy_clay)
+  start_new_game(first)
+  for tab in [first, second] {
+    tab.reload()
+    expect cash(tab) == "$120" and tab.is_disabled("Undo")
+  }
+}
+
+// Week 31 with the best of everything, and every offer so far in the ledger.
+fn late_studio() -> Studio {
+  best = Equipment { chamber: :hill, shelving: :carbide, burner: :blower, crew: :thrower }
+  var studio = studio_with(best, 900_000)
+  for seed in 0..30 {
+    for offer in copy studio.week.offers { studio.accept(offer.terms.owner, offer.count) }
+    studio.end_week(seed)
+  }
+
+  studio
+}
+
+test "after a reload, Undo goes back through 200 moves of a late week" {
+  set_time_limit(300s)
+  begun = late_studio()
+  tab = open_with(begun)
+  for _ in 0..10 {
+    for button in [buy_clay, "Buy 5 coats, $14"] { tab.click(button) }
+    for _ in 0..4 { tab.click("Throw one cobalt bowl") }
+    tab.press_in(pile("Cobalt bowl"), "enter")
+    for key in ["enter", "escape"] { tab.press(key) }
+    for button in ["Apprentice, pack these", "Unpack all"] { tab.click(button) }
+    for _ in 0..11 { tab.click(buy_clay) }
+  }
+
+  tab.reload()
+  for _ in 0..199 { tab.click("Undo") }
+  expect saved_game(tab).clay == begun.clay + 10
+  tab.click("Undo")
+  expect saved_game(tab) == begun and tab.is_disabled("Undo")
+}
