@@ -88,3 +88,72 @@ test "after a reload, Undo goes back through 200 moves of a late week" {
   tab.click("Undo")
   expect saved_game(tab) == begun and tab.is_disabled("Undo")
 }
+
+type Act = buy | throw | rent | pack | ask_apprentice | undo | redo | reload | end_week | new_game
+
+fn press_if_there(tab: BrowserTab, target: Str) {
+  if tab.count(target) > 0 and tab.is_enabled(target) { tab.click(target) }
+}
+
+fn act_out(tab: BrowserTab, act: Act) {
+  match act {
+    :buy => press_if_there(tab, buy_clay)
+    :throw => press_if_there(tab, "Throw one cobalt bowl")
+    :rent => {
+      go_to(tab, "Neighbors")
+      press_if_there(tab, css(".offer:first-child button"))
+      go_to(tab, "Wheel")
+    }
+    :pack => if tab.count(css(".pile")) > 0 {
+      tab.press_in(css(".piles > :first-child .pile"), "enter")
+      for key in ["enter", "escape"] { tab.press(key) }
+    }
+    :ask_apprentice => press_if_there(tab, "Apprentice, pack these")
+    :undo => press_if_there(tab, "Undo")
+    :redo => press_if_there(tab, "Redo")
+    :reload => tab.reload()
+    :end_week => {
+      tab.click(css("#forecast > button"))
+      for button in [css(".question footer :last-child"), css(".night button")] {
+        press_if_there(tab, button)
+      }
+
+      tab.click(css(".reckoning button"))
+    }
+    :new_game => start_new_game(tab)
+  }
+}
+
+// The model is two piles of whole games, which know nothing of tabs or reloads.
+test "whoever moves or reloads, Undo and Redo go through just this week's games, in order" (
+  acts: [(Bool, Act); 10],
+) {
+  set_time_limit(300s)
+  hired = Equipment { chamber: :backyard, shelving: :fireclay, burner: :hearth, crew: :apprentice }
+  tabs = [open_with(studio_with(hired, 120)), open_tab("/")]
+  var earlier = List<Studio>(), later = List<Studio>()
+  for (is_second, act) in acts {
+    tab = tabs[Int(is_second)]
+    (before, could_redo) = (saved_game(tab), tab.is_enabled("Redo"))
+    act_out(tab, act)
+    now = saved_game(tab)
+    if act is :end_week | :new_game {
+      (earlier, later) = ([], [])
+    } else if act == :undo and earlier.pop() is some(previous) {
+      expect now == previous and tab.is_enabled("Redo")
+      later.push(before)
+    } else if act == :redo and could_redo {
+      expect later.pop() == now
+      earlier.push(before)
+    } else if now != before {
+      expect act is not :undo | :redo | :reload
+      earlier.push(before)
+      later.clear()
+    }
+
+    for either in tabs {
+      expect either.is_disabled("Undo") == earlier.is_empty()
+      expect either.is_disabled("Redo") or not later.is_empty()
+    }
+  }
+}
