@@ -36,6 +36,16 @@ Wood and compensation can put you in debt, which stops you from buying but never
 Undo goes back as far as the start of the week. An agreement binds when its week ends, and until
 then Undo takes it back for free. The game is saved in the browser after each move.
 
+### Undo
+
+- **Undo takes back the game's moves** one at a time, newest first, whichever tab made them, and
+  across reloads. A save from before its steps were kept loads with nothing to undo.
+- **Redo** is for the tab that undid the move. A reload forgets it, and so does any change to the game
+  in another tab.
+- **Neither brings back** a week that's been settled, or a game that New game replaced.
+- **If the browser has room for the game but not its steps,** the game is saved alone. That tab can
+  still undo, until it's reloaded or another tab changes the game.
+
 ### Two pots trade places
 
 While you hold a pot, **Swap** is beside "Back to the bench". Press it, and choose any packed pot, on
@@ -225,9 +235,9 @@ new game. Damage that passes them goes unnoticed.
 
 ## Stet's parts
 
-It uses the look, icons, tabs, dialog, toasts, tooltips, shortcuts, extra/data_table, extra/undo, and
+It uses the look, icons, tabs, dialog, toasts, tooltips, shortcuts, extra/data_table, and
 extra/sortable's `dragging`. It leaves out `Sortable` itself, which orders a list, since a pot is
-dropped at a point. It also leaves out menus, since the four tools fit in the header. The
+dropped at a point, and extra/undo, whose whole copies of the game would be too large to save. It also leaves out menus, since the four tools fit in the header. The
 question before a firing is a plain list and not a data_table, since it has nothing to sort or
 filter, and a card for each line would crowd a phone. So are the two lists of trust, which have at
 most six short lines. The number of pieces to take is the browser's own select, since its options

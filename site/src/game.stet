@@ -1,19 +1,17 @@
 // The game in progress, which is saved after every move and shared by every tab.
 import storage
-import extra/undo { History }
 import ./rules/equipment { Upgrade }
-import ./rules/moves { Move, make_move_as_seen }
-import ./rules/saves { read_save }
+import ./rules/history { History }
+import ./rules/moves { Move }
+import ./rules/saves { read_history }
 import ./rules/studio { Studio }
 import ./rules/warnings { Harm }
 
-live save =
-  storage.slot("one-full-kiln", Studio(), from_text: read_save, on.outside_change: @history.clear())
+live save = storage.slot("one-full-kiln", History(Studio()), from_text: read_history)
 
-// This is cleared when a week ends, so a settlement can never be undone, and it needs no limit.
-pub var history = History<Studio>.new(max_steps: Size.largest())
-
-pub live studio = @save.value
+pub live studio = @save.value.studio
+pub live can_undo = @save.value.can_undo()
+pub live can_redo = @save.value.can_redo()
 pub live is_save_unreadable = @save.is_unreadable
 
 // The week's report if it ended now, with no drift.
@@ -22,11 +20,7 @@ pub live forecast = @studio.report_at(0)
 // Returns false if the rules refuse the move, or another tab has changed what it would do.
 pub fn play(move: Move) -> ignorable Bool {
   seen = copy @studio
-  @save.read_again()
-  before = copy @studio
-  is_made = @save.change(it => make_move_as_seen(edit it, seen, move))
-  if @studio != before { @history.record(before) }
-  is_made
+  change(it => it.play(seen, move))
 }
 
 // A purchase goes ahead even if another tab has changed the game, so its harm is to the newest one.
@@ -37,30 +31,34 @@ pub fn buy(upgrade: Upgrade) -> Harm {
   Harm(before, @studio)
 }
 
-pub fn step_back() {
+// Whether no other tab has changed the game, even while this one was asleep.
+pub fn is_still(seen: Studio) -> Bool {
   @save.read_again()
-  var earlier = copy @studio
-  if @history.undo(edit earlier) { @save.set(earlier) }
+  @studio == seen
 }
 
-pub fn step_forward() {
-  @save.read_again()
-  var later = copy @studio
-  if @history.redo(edit later) { @save.set(later) }
-}
+pub fn step_back() { change(it => it.undo()) }
+
+pub fn step_forward() { change(it => it.redo()) }
 
 // Ends the week that the player has `seen`. Returns false if another tab has changed it since.
 pub fn end_week(seen: Studio) -> Bool {
   seed = Random.below(Int.max_value())
-  @history.clear()
-  @save.change(it => {
-    if it != seen { return false }
-    it.end_week(seed)
-    true
-  })
+  change(it => it.end_week(seen, seed))
 }
 
 pub fn start_over() {
-  @history.clear()
-  @save.set(Studio())
+  @save.read_again()
+  @save.set(@save.value.started_over())
+}
+
+// If there's no room for the steps, the game is saved alone, and only this tab has them.
+fn change<R: Owned>(make_change: pure fn(edit History) -> R) -> R {
+  answer = @save.change(it => {
+    it.saves_past = true
+    make_change(edit it)
+  })
+
+  if @save.has_failed { @save.change(it => it.saves_past = false) }
+  answer
 }

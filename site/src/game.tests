@@ -1,7 +1,10 @@
 import json
 import test_tabs { BrowserTab, css, open_tab }
-import ./player { advice, go_to, open_with_cash, pack, pile, shelves, show_shelf, studio_with_cash }
+import ./player {
+  advice, go_to, open_with, open_with_cash, pack, pile, shelves, show_shelf, studio_with_cash,
+}
 import ./rules/kiln { Spot }
+import ./rules/saves { read_history }
 
 with test_tabs
 
@@ -116,6 +119,19 @@ test "its upgrade counts the harm to pots that another tab packed" {
   save_unheard(tab, elsewhere)
   tab.click("Buy for $280")
   expect tab.has_text(css(".toast"), "made 1 packed pot less safe")
+}
+
+test "and the button in its message doesn't take back another tab's later move instead" {
+  var elsewhere = studio_with_cash(290)
+  elsewhere.place(1, Spot { shelf: 0, x: 385, y: 55 })
+  tab = open_with(elsewhere)
+  go_to(tab, "Upgrades")
+  tab.click("Buy for $280")
+  var later = read_history(tab.stored(:local, "one-full-kiln") else "") else panic("It's unread.")
+  expect later.play(copy later.studio, :buy_clay)
+  tab.store(:local, "one-full-kiln", json.encode(later), is_heard: false)
+  tab.click("Take it back")
+  expect tab.texts(css("#cash")) == ["$0"]
 }
 
 fn open_with_a_move_to_redo() -> BrowserTab {

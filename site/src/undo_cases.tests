@@ -1,5 +1,6 @@
 // Undo across reloads and tabs, played on the page.
-import test_tabs { BrowserTab, css, open_tab }
+import random
+import test_tabs { BrowserTab, css, open_tab, role }
 import ./player { go_to, let_week_pass, open_with, pack, pile, saved_game, shelves }
 import ./rules/studio { Equipment, Studio, studio_with }
 
@@ -89,6 +90,35 @@ test "after a reload, Undo goes back through 200 moves of a late week" {
   expect saved_game(tab) == begun and tab.is_disabled("Undo")
 }
 
+test "Redo doesn't bring back a game that another tab replaced, even one that looked new" {
+  tab = open_tab("/")
+  for button in [buy_clay, "Undo"] { tab.click(button) }
+  expect tab.is_enabled("Redo")
+  start_new_game(open_tab("/"))
+  expect tab.is_disabled("Redo")
+}
+
+test "with room for the game but not its steps, the game is saved, and this tab can still undo" {
+  tab = open_tab("/")
+  tab.store(:local, "other", "x".repeat(5 * 1024 * 1024 - 1500))
+  for _ in 0..3 { tab.click(buy_clay) }
+  tab.click("Undo")
+  expect cash(tab) == "$100" and tab.count(role(:alert)) == 0
+  tab.reload()
+  expect cash(tab) == "$100" and tab.is_disabled("Undo")
+}
+
+test "a tab that couldn't save doesn't undo its way over a week that another has ended" {
+  tab = open_tab("/")
+  tab.set_storage_full(true)
+  tab.click(buy_clay)
+  expect tab.count(role(:alert)) == 1
+  tab.set_storage_full(false)
+  let_week_pass(open_tab("/"))
+  for button in ["Undo", "Redo"] { press_if_there(tab, button) }
+  expect saved_game(tab).week.number == 2
+}
+
 type Act = buy | throw | rent | pack | ask_apprentice | undo | redo | reload | end_week | new_game
 
 fn press_if_there(tab: BrowserTab, target: Str) {
@@ -125,15 +155,15 @@ fn act_out(tab: BrowserTab, act: Act) {
 }
 
 // The model is two piles of whole games, which know nothing of tabs or reloads.
-test "whoever moves or reloads, Undo and Redo go through just this week's games, in order" (
-  acts: [(Bool, Act); 10],
-) {
+test "whoever moves or reloads, Undo and Redo go through just this week's games, in order" {
   set_time_limit(300s)
+  var rng = random.new(each(0..4))
   hired = Equipment { chamber: :backyard, shelving: :fireclay, burner: :hearth, crew: :apprentice }
   tabs = [open_with(studio_with(hired, 120)), open_tab("/")]
   var earlier = List<Studio>(), later = List<Studio>()
-  for (is_second, act) in acts {
-    tab = tabs[Int(is_second)]
+  acts = Act.all[..] + [Act.undo, :undo, :undo, :redo, :redo]
+  for _ in 0..50 {
+    (tab, act) = (tabs[rng.below(2)], acts[rng.below(acts.size)])
     (before, could_redo) = (saved_game(tab), tab.is_enabled("Redo"))
     act_out(tab, act)
     now = saved_game(tab)

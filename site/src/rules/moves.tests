@@ -8,9 +8,9 @@ import ./trust { Trust }
 import ./warnings { careless_studio }
 import ./week { Offer }
 
-type Small = Int where 0 <= it <= 20
+pub type Small = Int where 0 <= it <= 20
 
-type Step =
+pub type Step =
   | rent(Neighbor)
   | rent_some(owner: Neighbor, count: Small)
   | throw(Form)
@@ -27,7 +27,7 @@ fn offer_from(studio: Studio, owner: Neighbor) -> Offer? {
   studio.week.offers.first_where(offer => offer.terms.owner == owner)
 }
 
-fn as_moves(studio: Studio, step: Step) -> List<Move> {
+pub fn as_moves(studio: Studio, step: Step) -> List<Move> {
   kiln = studio.kiln
   match step {
     :rent(owner) => [:accept(owner, offer_from(studio, owner)?.count else 1)]

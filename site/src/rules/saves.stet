@@ -1,5 +1,6 @@
 // Reading a saved game, which may have been damaged or written by hand.
 import json
+import ./history { History }
 import ./studio { Studio }
 
 // No game reaches a billion of anything, and no number below that can overflow in a lifetime's
@@ -10,6 +11,14 @@ const most_digits = 9
 pub fn read_save(text: Str) -> Studio? {
   if has_huge_number(text) { return none }
   json.try_decode<Studio>(text)
+}
+
+// If only its steps are damaged, the game is kept without them.
+pub fn read_history(text: Str) -> History? {
+  if has_huge_number(text) { return none }
+  var history = json.try_decode<History>(text) else History(try read_save(text))
+  history.check_past()
+  history
 }
 
 // This looks at the text, so that it covers every field, including those that are added later.

@@ -28,18 +28,8 @@ pub view Masthead() {
       </div>
     </dl>
     <div class="tools">
-      <Tool
-        label="Undo"
-        icon={icons.undo_2}
-        disabled={not game.history.can_undo()}
-        on.click={hand.undo()}
-      />
-      <Tool
-        label="Redo"
-        icon={icons.redo_2}
-        disabled={not game.history.can_redo()}
-        on.click={hand.redo()}
-      />
+      <Tool label="Undo" icon={icons.undo_2} disabled={not game.can_undo} on.click={hand.undo()}/>
+      <Tool label="Redo" icon={icons.redo_2} disabled={not game.can_redo} on.click={hand.redo()}/>
       <Tool label="The books" icon={icons.book_open} on.click={@shows_books = true}/>
       <Tool label="How to play" icon={icons.circle_question_mark} on.click={@shows_help = true}/>
     </div>

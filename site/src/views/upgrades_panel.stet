@@ -21,7 +21,7 @@ action buy(upgrade: Upgrade) {
       false
     },
   )
-  if wants_undo { hand.undo() }
+  if wants_undo and game.is_still(bought) { hand.undo() }
 }
 
 fn harm_text(harm: Harm) -> Text {
