@@ -125,7 +125,7 @@ could make it one, and otherwise *safe*.
 ## The rules, and what's proved
 
 The rules are in site/src/rules, which has no vars or views. A *move* is buying, throwing, taking an
-offer or packing. Undo, Redo and New game aren't moves, and no proof covers them.
+offer or packing. Undo, Redo and New game aren't moves, and have a rule of their own below.
 
 These gaps apply to every rule below:
 - **The page is only tested:** its figures and drawings, dragging, touch, keys, saving, reloads and two
@@ -211,8 +211,16 @@ week.stet).
   the due pieces were alone on the bench. Over many test loads, putting those first costs less than one
   pot in fifty, though a single load can lose more.
 
-**Undo and Redo never bring back a week that's been settled** (site/src/game.stet). This is only
-tested: in one tab, in two, in one that missed another's save, and with the storage full.
+**Undo takes back one move, and never a settled week or a replaced game** (history.stet, saves.stet).
+- Proved: after a move that changes the game, Undo gives back just the game and the steps that there
+  were before it. Redo then gives back just what Undo took.
+- Proved: neither changes the week, the books or anyone's trust. The end of a week and New game leave
+  nothing to undo or redo.
+- Checked each time that a save is read: its steps lead to just the saved game. If they don't, or are
+  damaged, they're dropped and the game is kept. So changing what a move does can cost a saved game
+  that week's Undo.
+- Only tested: that the steps are saved, and that all this holds across reloads, in two tabs, in one
+  that missed another's save, and with the storage full or nearly full.
 
 **A save that fails these checks is refused** (saves.stet, studio.stet). The page says so, and starts a
 new game. Damage that passes them goes unnoticed.

@@ -55,10 +55,10 @@ pub fn start_over() {
 // If there's no room for the steps, the game is saved alone, and only this tab has them.
 fn change<R: Owned>(make_change: pure fn(edit History) -> R) -> R {
   answer = @save.change(it => {
-    it.saves_past = true
+    it.set_saves_past(true)
     make_change(edit it)
   })
 
-  if @save.has_failed { @save.change(it => it.saves_past = false) }
+  if @save.has_failed { @save.change(it => it.set_saves_past(false)) }
   answer
 }

@@ -18,7 +18,17 @@ pub type History {
   restarts: Int = 0,
   past: Past? = none,
   undone: List<Step> = [],
-  pub saves_past: Bool = true,
+  saves_past: Bool = true,
+}
+  // As a claim on the value itself, this would make the rules of every move part of the saved type.
+  claim every pub method {
+    if (old self).is_sound() { @is_sound() }
+  }
+
+// Whether the past, if there is one, leads to just this game.
+pub spec fn History.is_sound(self) -> Bool {
+  past = @past else return true
+  not past.steps.is_empty() and identical(replayed(past.start, past.steps), some(@studio))
 }
 
 // The studio's fields are at the top, so a save from before there were steps is one of these too.
@@ -36,25 +46,42 @@ pub History is StandIn {
   }
 }
 
-pub fn History.new(take studio: Studio) -> History { History { studio } }
+pub fn History.new(take studio: Studio) -> History {
+  claim not result.can_undo() and not result.can_redo()
+
+  History { studio }
+}
 
 pub fn History.can_undo(self) -> Bool { @past is not none }
 
 pub fn History.can_redo(self) -> Bool { not @undone.is_empty() }
 
+pub fn History.set_saves_past(edit self, saves_past: Bool) { @saves_past = saves_past }
+
 // Makes a move that the player chose while looking at `seen`. Returns false if it's refused.
 pub fn History.play(edit self, seen: Studio, move: Move) -> Bool {
+  claim some((result, @studio)) == outcome(old @studio, seen, move)
+
+  // Undo gives back just the game and the past that there were, so the next takes back the move
+  // before this one.
+  claim if old @studio == @studio { identical(self, old self) }
+  claim if old @studio != @studio and (old self).is_sound() and after_undo(self) is some(back) {
+    identical(back.studio, old @studio) and identical(back.past, old @past)
+  }
+
   var after = copy @studio
   if not make_move_as_seen(edit after, seen, move) { return false }
-  if after != @studio {
-    @add(if move == :pack_the_rest { :packed(after.kiln) } else { :made(move) })
+  if @studio != after {
     @undone.clear()
+    @add(if move == :pack_the_rest { :packed(after.kiln) } else { :made(move) })
   }
 
   true
 }
 
 pub fn History.undo(edit self) {
+  claim if (old self).is_sound() { @is_in_week_of(old self) }
+
   var past = @past.take() else return
   @undone.push(past.steps.remove(past.steps.size - 1))
   @studio = replay(past.start, past.steps)
@@ -62,11 +89,15 @@ pub fn History.undo(edit self) {
 }
 
 pub fn History.redo(edit self) {
+  claim @is_in_week_of(old self)
+
   if @undone.pop() is some(step) { @add(step) }
 }
 
 // Returns false, and does nothing, unless this is the game that the player has `seen`.
 pub fn History.end_week(edit self, seen: Studio, seed: Int) -> Bool {
+  claim if result { not @can_undo() and not @can_redo() } else { identical(self, old self) }
+
   if @studio != seen { return false }
   @past = none
   @undone.clear()
@@ -75,11 +106,15 @@ pub fn History.end_week(edit self, seen: Studio, seed: Int) -> Bool {
 }
 
 pub fn History.started_over(self) -> History {
+  claim not result.can_undo() and not result.can_redo()
+
   History { studio: Studio(), restarts: @restarts + 1 }
 }
 
 // A saved past may have been damaged, or played by other rules. It's dropped unless it leads here.
 pub fn History.check_past(edit self) {
+  claim @is_sound() and @studio == old @studio
+
   past = @past.take() else return
   reached = replay(past.start, past.steps)
   if past.steps.is_empty() or reached != @studio { return }
@@ -90,6 +125,12 @@ pub fn History.check_past(edit self) {
 }
 
 fn History.add(edit self, take step: Step) {
+  claim identical(stepped(old @studio, step), some(@studio))
+  claim if (old self).is_sound() { @is_sound() }
+  claim if (old self).is_sound() and after_undo(self) is some(back) {
+    identical(back.studio, old @studio) and identical(back.past, old @past)
+  }
+
   var past = @past.take() else Past { start: @studio, steps: [] }
   @studio = after_step(@studio, step)
   past.steps.push(step)
@@ -97,16 +138,70 @@ fn History.add(edit self, take step: Step) {
 }
 
 fn replay(start: Studio, steps: [Step]) -> Studio {
+  claim identical(replayed(start, steps), some(result))
+
   var studio = copy start
-  for step in steps { studio = after_step(studio, step) }
+  for at, step in steps {
+    invariant identical(replayed(start, steps[..at]), some(studio))
+
+    studio = after_step(studio, step)
+  }
+
   studio
 }
 
 fn after_step(take studio: Studio, step: Step) -> Studio {
+  claim is_same_week(result, old studio)
+
   match step {
     :made(move) => _ = make_move(edit studio, move)
     :packed(kiln) => studio.repack(kiln)
   }
 
   studio
+}
+
+// Whether this is the same week of the same game, with all that was settled before it.
+spec fn History.is_in_week_of(self, other: History) -> Bool {
+  @restarts == other.restarts and is_same_week(@studio, other.studio)
+}
+
+spec fn is_same_week(a: Studio, b: Studio) -> Bool {
+  a.week.number == b.week.number and identical(a.books, b.books) and identical(a.trust, b.trust)
+}
+
+// The game that `replay` gives, as a recursion, which proofs go through a step at a time.
+spec fn replayed(start: Studio, steps: [Step]) -> Studio? {
+  claim if result is some(reached) { is_same_week(reached, start) }
+
+  last = steps.last() else return start
+  stepped(try replayed(start, steps[..steps.size - 1]), last)
+}
+
+// Claims make their calls through these four. To a proof, each is none if its call panics.
+fn stepped(studio: Studio, step: Step) -> Studio? { after_step(studio, step) }
+
+fn outcome(studio: Studio, seen: Studio, move: Move) -> (Bool, Studio)? {
+  var after = copy studio
+  is_made = make_move_as_seen(edit after, seen, move)
+  (is_made, after)
+}
+
+fn after_undo(history: History) -> History? {
+  var after = copy history
+  after.undo()
+  after
+}
+
+fn after_redo(history: History) -> History? {
+  var after = copy history
+  after.redo()
+  after
+}
+
+pub proof fn redo_takes_back_undo(history: History) {
+  require history.is_sound() and history.can_undo()
+  claim if after_undo(history) is some(undone) and after_redo(undone) is some(redone) {
+    identical(redone, history)
+  }
 }

@@ -38,6 +38,10 @@ pub fn make_move(edit studio: Studio, move: Move) -> Bool {
   claim identical(studio.trust, old studio.trust)
   claim identical(studio.last_report, old studio.last_report)
 
+  // No move changes the books, and the apprentice changes nothing but the kiln.
+  claim identical(studio.books, old studio.books)
+  claim if move == :pack_the_rest { studio.is_repacking_of(old studio) }
+
   // A move costs just its price, and nothing is bought on credit.
   claim if result { studio.cash() == old studio.cash() - cost(move) }
   claim studio.cash() >= min(0, old studio.cash())

@@ -15,6 +15,8 @@ pub fn read_save(text: Str) -> Studio? {
 
 // If only its steps are damaged, the game is kept without them.
 pub fn read_history(text: Str) -> History? {
+  claim if result is some(history) { history.is_sound() }
+
   if has_huge_number(text) { return none }
   var history = json.try_decode<History>(text) else History(try read_save(text))
   history.check_past()

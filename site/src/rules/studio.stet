@@ -306,8 +306,8 @@ pub fn Studio.unpack(edit self) { @kiln.unload() }
 
 // Stands the pots as they are in `kiln`, unless that's some other kiln or holds other pots.
 pub fn Studio.repack(edit self, kiln: Kiln) {
-  is_ours = (kiln.chamber, kiln.shelving) == (@kiln.chamber, @kiln.shelving)
-  if is_ours and kiln.load.all((id, placed) => @pots.get(id)?.form == placed.form) { @kiln = kiln }
+  if kiln.chamber != @kiln.chamber { return }
+  if kiln.load.all((id, placed) => @pots.get(id)?.form == placed.form) { @kiln = kiln }
 }
 
 fn Studio.results(self, drift: Int) -> Map<Int, Fired> {
