@@ -1,5 +1,5 @@
-import test_tabs { BrowserTab, css, open_tab }
-import ../player { pack, pile, shelves }
+import test_tabs { BrowserTab, css, open_blank_tab, open_tab, wait }
+import ../player { go_to, pack, pile, shelves }
 
 with test_tabs
 
@@ -74,4 +74,63 @@ test "a finger taps a pot into place and drags it, and an interrupted touch move
   tab.finger_move(css("#shelf"), 300.0, 200.0)
   tab.finger_up()
   expect position(tab) == "translate(300 200)"
+}
+
+const shelf = css("#shelf")
+const vase_as_packed = "Wren’s oxblood vase at 1292°: prize"
+
+fn open_phone_with_vase() -> BrowserTab {
+  tab = open_blank_tab()
+  tab.add_touch_screen()
+  tab.resize(390, 700)
+  tab.visit("/")
+  go_to(tab, "Neighbors")
+  tab.click("Rent to Wren for $85")
+  pack(tab, "Wren’s oxblood vase", [(65, 170)])
+  tab.reload()
+  expect tab.is_visible(vase_as_packed)
+  tab
+}
+
+test "a pinch that starts on a packed pot zooms, and leaves the pot where it is" {
+  tab = open_phone_with_vase()
+  width = tab.bounding_box(shelf).width
+  tab.finger_down(shelf, 65.0, 170.0)
+  tab.finger_down(shelf, 65.0, 290.0, finger: 2)
+  tab.finger_move(shelf, 65.0, 75.0)
+  tab.finger_move(shelf, 65.0, 385.0, finger: 2)
+  expect tab.bounding_box(shelf).width > 1.5 * width
+  for finger in [1, 2] { tab.finger_up(finger: finger) }
+  expect position(tab) == "translate(65 170)" and tab.is_visible(vase_as_packed)
+}
+
+test "a swipe that starts on it scrolls the page" {
+  tab = open_phone_with_vase()
+  top = tab.bounding_box(shelf).y
+  tab.finger_down(shelf, 65.0, 170.0)
+  tab.finger_move(shelf, 65.0, 75.0)
+  tab.finger_up()
+  expect position(tab) == "translate(65 170)" and tab.bounding_box(shelf).y < top - 20.0
+}
+
+test "a finger that has rested on it drags it, unless a second finger touches" {
+  tab = open_phone_with_vase()
+  tab.finger_down(shelf, 65.0, 170.0)
+  wait(1s)
+  expect tab.count(css(".held")) == 1
+  tab.finger_move(shelf, 65.0, 75.0)
+  is_interrupted = each(true, false)
+  if is_interrupted {
+    tab.finger_down(shelf, 300.0, 200.0, finger: 2)
+    tab.finger_up(finger: 2)
+  }
+
+  tab.finger_up()
+  expect tab.count(css(".holding")) == 0
+  expect (position(tab), tab.name_of(css(".standing")))
+    == if is_interrupted {
+      ("translate(65 170)", vase_as_packed)
+    } else {
+      ("translate(65 75)", "Wren’s oxblood vase at 1310°, too hot: a second")
+    }
 }
