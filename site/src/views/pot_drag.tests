@@ -1,5 +1,5 @@
 import test_tabs { BrowserTab, css, open_blank_tab, open_tab, wait }
-import ../player { go_to, pack, pile, shelves }
+import ../player { go_to, pack, pile, saved_game, shelves }
 
 with test_tabs
 
@@ -133,4 +133,49 @@ test "a finger that has rested on it drags it, unless a second finger touches" {
     } else {
       ("translate(65 75)", "Wren’s oxblood vase at 1310°, too hot: a second")
     }
+}
+
+type Gesture =
+  | swipe
+  | pinch
+  | pinch_after_both_rest
+  | pinch_begun_elsewhere
+  | drag_and_second_finger
+
+// One finger starts at this point of the target, and any other on bare shelf.
+fn try_gesture(tab: BrowserTab, gesture: Gesture, target: Str, x: F64, y: F64) {
+  if gesture == :pinch_begun_elsewhere { tab.finger_down(shelf, 400.0, 280.0, finger: 2) }
+  tab.finger_down(target, x, y)
+  before = tab.bounding_box(shelf)
+  if gesture == :swipe {
+    tab.finger_move(target, x, y - 60.0)
+    tab.finger_up()
+    expect tab.bounding_box(shelf).y < before.y
+  } else if gesture == :drag_and_second_finger {
+    wait(1s)
+    tab.finger_move(shelf, 300.0, 80.0)
+    tab.finger_down(css("#advice"), 20.0, 20.0, finger: 2)
+    for finger in [1, 2] { tab.finger_up(finger: finger) }
+  } else {
+    if gesture != :pinch_begun_elsewhere { tab.finger_down(shelf, 400.0, 280.0, finger: 2) }
+    if gesture != :pinch { wait(1s) }
+    tab.finger_move(target, x - 30.0, y)
+    tab.finger_move(shelf, 475.0, 280.0, finger: 2)
+    expect tab.bounding_box(shelf).width > before.width
+    for finger in [1, 2] { tab.finger_up(finger: finger) }
+  }
+}
+
+test "wherever it starts and whatever's in hand, a swipe scrolls, a pinch zooms, and no pot moves" {
+  set_time_limit(120s)
+  tab = open_phone_with_vase()
+  to_hold: List<Text> = each([], [pile("Honey mug")], [pile("Honey mug"), "Swap"])
+  (target, x, y) =
+    each((shelf, 65.0, 170.0), (shelf, 250.0, 200.0), (pile("Celadon mug"), 40.0, 40.0))
+  before = saved_game(tab)
+  for button in to_hold { tab.click(button) }
+  for gesture in Gesture.all {
+    try_gesture(tab, gesture, target, x, y)
+    expect (gesture, saved_game(tab).kiln) == (gesture, before.kiln)
+  }
 }
