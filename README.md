@@ -46,6 +46,14 @@ then Undo takes it back for free. The game is saved in the browser after each mo
 - **If the browser has room for the game but not its steps,** the game is saved alone. That tab can
   still undo, until it's reloaded or another tab changes the game.
 
+### On a touch screen
+
+- **A swipe scrolls and a pinch zooms,** wherever they start, and neither changes the load.
+- **To drag a pot,** on the bench or a shelf, rest a finger on it until it lifts. That takes a quarter
+  of a second, within 5 pixels. If you let go without sliding, it stays where it was.
+- **A second finger** ends any drag, and leaves the pot where it was.
+- The page doesn't scroll during a drag, so use taps to reach a place that's out of sight.
+
 ### Two pots trade places
 
 While you hold a pot, **Swap** is beside "Back to the bench". Press it, and choose any packed pot, on

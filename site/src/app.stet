@@ -9,12 +9,17 @@ import ./views/forecast_panel { ForecastPanel }
 import ./views/kiln_panel { KilnPanel }
 import ./views/masthead { Masthead }
 import ./views/opening { Opening }
+import ./views/pot_drag
 import ./views/pottery { Paints }
 import ./views/shelf_panel { ShelfPanel }
 import ./views/workshop { Workshop }
 
 view Page() {
-  <div class="studio" on.keydown={keys.press(event, keys.anywhere)}>
+  <div
+    class="studio"
+    on.keydown={keys.press(event, keys.anywhere)}
+    on.mount={pot_drag.watch_for_second_finger()}
+  >
     <Paints/>
     <Bricks/>
     <Masthead/>

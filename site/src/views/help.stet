@@ -64,7 +64,8 @@ view Steps() {
     <li>
       <strong>"Pack. "</strong>
       "Click or drag pots onto the shelves. The tallest pot sets a shelf’s height, and lifts the "
-      "shelves above it into cooler air. Swap has the pot in your hand trade places with another."
+      "shelves above it into cooler air. Swap has the pot in your hand trade places with another. "
+      "To drag by touch, first rest a finger on the pot."
     </li>
     <li>
       <strong>"Fire. "</strong>

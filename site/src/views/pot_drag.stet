@@ -15,12 +15,36 @@ live drag = dragging.drag<Int>(
 
 pub live is_dragging = @drag.is_lifted
 
-// A finger has to rest on a pile to lift from it, so that the bench can still be scrolled past.
+// A finger that stays within this many pixels is resting. `dragging` allows enough for a slow
+// swipe.
+const wobble = 5.0
+
+// Where a finger came down on a pot, until it slides.
+var resting_at: Point? = none
+
+// A finger has to rest on a pot to lift it, so that the page can still be scrolled and zoomed.
 pub fn press(id: Int, event: PointerEvent) {
-  @drag.begin(id, event.handle, on_handle: game.studio.kiln.load.has(id))
+  is_second_finger = browser.event_of(event.handle)?.as<browser.PointerEvent>()?.is_primary == false
+  if is_second_finger or not @drag.begin(id, event.handle) { return }
+  @resting_at = if event.touch { Point { x: event.client_x, y: event.client_y } } else { none }
+}
+
+// The second finger of a pinch can land anywhere, and before or after the pot has lifted.
+pub fn watch_for_second_finger() {
+  document.on_pointerdown(event => {
+    if event.is_primary { return }
+    if @drag.is_lifted { hand.let_go() }
+    @drag.stop()
+  })
+}
+
+fn has_slid() -> Bool {
+  start = @resting_at else return false
+  (@drag.pointer.x - start.x).hypot(@drag.pointer.y - start.y) > wobble
 }
 
 fn lift(id: Int) {
+  if has_slid() { return @drag.stop() }
   hand.pick_up(id)
 
   // Otherwise the release would click the pot, and pick it up again.
@@ -28,6 +52,7 @@ fn lift(id: Int) {
 }
 
 fn follow() {
+  if has_slid() { @resting_at = none }
   for shelf in 0..game.studio.kiln.shelving.count {
     if is_over("#shelf-tab-{shelf}") { hand.show_shelf(shelf) }
   }
@@ -41,7 +66,12 @@ fn follow() {
 
 fn drop() {
   follow()
-  if is_over("#bench") { hand.put_on_bench() } else { hand.set_down() }
+
+  // A finger that only rested is seldom on the pot's center, and didn't mean to move it there.
+  if @resting_at is none {
+    if is_over("#bench") { hand.put_on_bench() } else { hand.set_down() }
+  }
+
   hand.let_go()
 }
 

@@ -66,11 +66,13 @@ test "a finger taps a pot into place and drags it, and an interrupted touch move
   tab.finger_down(css("#shelf"), 385.0, 55.0)
   tab.finger_up()
   tab.finger_down(css("#shelf"), 385.0, 55.0)
+  wait(1s)
   tab.finger_move(css("#shelf"), 200.0, 200.0)
   tab.cancel_touch()
   expect position(tab) == "translate(385 55)"
 
   tab.finger_down(css("#shelf"), 385.0, 55.0)
+  wait(1s)
   tab.finger_move(css("#shelf"), 300.0, 200.0)
   tab.finger_up()
   expect position(tab) == "translate(300 200)"
@@ -133,6 +135,24 @@ test "a finger that has rested on it drags it, unless a second finger touches" {
     } else {
       ("translate(65 75)", "Wren’s oxblood vase at 1310°, too hot: a second")
     }
+}
+
+test "a finger that rests off the pot's center and lets go doesn't move it" {
+  tab = open_phone_with_vase()
+  tab.finger_down(shelf, 90.0, 200.0)
+  wait(1s)
+  tab.finger_up()
+  expect position(tab) == "translate(65 170)"
+}
+
+test "a swipe that starts slowly isn't taken for a rest" {
+  tab = open_phone_with_vase()
+  tab.finger_down(shelf, 65.0, 170.0)
+  tab.finger_move(shelf, 65.0, 157.0)
+  wait(1s)
+  tab.finger_move(shelf, 65.0, 75.0)
+  tab.finger_up()
+  expect position(tab) == "translate(65 170)"
 }
 
 type Gesture =
