@@ -69,6 +69,8 @@ any shelf. It's disabled when no other pot is packed.
   again.
 - **While you're choosing,** that line says so, and you can change shelves. Choosing bare shelf or the
   held pot does nothing, and packed pots can't be dragged.
+- **No band is lit** on a shelf that an allowed swap with any pot there would raise or lower. It shows
+  its plain heat, and the line adds "A swap may move this shelf, and change its heat."
 - **To stop choosing,** press Swap again, which keeps the pot in hand. Letting go of the pot in any way
   ends it too, and so does having no other pot left in the kiln.
 - **By keys,** S presses Swap. Page Up and Page Down change shelves, Tab goes from pot to pot, and Enter
@@ -123,7 +125,8 @@ could make it one, and otherwise *safe*.
 
 ### Limits
 
-- The lit band is a guide, and at its edge a pot can be a grade lower. The pot's own label is exact.
+- The lit band goes by the height that the shelf will have with the held pot on it. A pot whose center
+  is well inside is forecast a prize, but at the edge it can be a grade lower. Its own label is exact.
 - A browser crash may lose the last minute of play.
 - A save that was edited to cheat is played on, if it passes the checks below.
 - The apprentice doesn't try every arrangement. A due piece that they couldn't pack by itself, such

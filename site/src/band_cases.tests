@@ -53,6 +53,41 @@ test "the band is lit for a swap of two mugs, which moves no shelf" {
   expect is_band_lit(tab) and advice(tab) == "Honey mug, best at 1180°. {choose}"
 }
 
+// On shelf 2, the honey mug stands too near a corner for a vase, and the cobalt mug doesn't.
+fn open_choosing_for_wrens_vase(mugs: [(Int, Int, Int)]) -> BrowserTab {
+  var studio = Studio()
+  studio.accept(:wren, 1)
+  studio.place(7, Spot { shelf: 0, x: 65, y: 170 })
+  for (id, x, y) in mugs { studio.place(id, Spot { shelf: 1, x, y }) }
+  tab = open_with(studio)
+  tab.press_in(css(".standing"), "enter")
+  for key in ["s", "pageup"] { tab.press(key) }
+  tab
+}
+
+test "a swap that would be refused doesn't put the band out" {
+  tab = open_choosing_for_wrens_vase([(1, 55, 55)])
+  expect is_band_lit(tab) and advice(tab).ends_with(choose)
+}
+
+test "after a refusal the line still has the warning, and at any width the bench stays put" {
+  set_time_limit(120s)
+  tab = open_choosing_for_wrens_vase([(1, 55, 55), (3, 300, 150)])
+  tab.press_in(css(`.standing[aria-label^="Honey"]`), "enter")
+  expect advice(tab).ends_with("hang over the edge. Choose another. {may_move}")
+  widths = List.filled_by(56, step => 320 + 20 * step)
+  heights = widths.map(width => bar_height_at(tab, width))
+  tab.press("escape")
+  for at, width in widths {
+    expect (width, bar_height_at(tab, width)) == (width, heights[at])
+  }
+}
+
+fn bar_height_at(tab: BrowserTab, width: Int) -> F64 {
+  tab.resize(width, 800)
+  tab.bounding_box(css(".hand-bar")).height
+}
+
 // The band's shade is drawn in strips and in parts of 20 mm cells. This has each cell that it
 // touches.
 fn shaded_cells(path: Str) -> Set<(Int, Int)> {

@@ -1,6 +1,7 @@
 // The shelf that the player is packing, and the pot that they've picked up. Picking one up changes
 // nothing in the game, so a gesture that's interrupted can't lose it.
 import ./game
+import ./rules/band { heat_for_setting_down, heat_for_swapping }
 import ./rules/bench { piles }
 import ./rules/heat { HeatMap }
 import ./rules/kiln { Kiln, Misfit, Spot }
@@ -42,6 +43,16 @@ task stop_choosing {
 // The kiln as it would be with the held pot set down.
 pub live kiln = preview()
 pub live heat_map = HeatMap(@kiln, game.studio.burner, game.studio.week.draft, @shelf)
+
+// The heat that the held pot would get on this shelf. It's none if that depends on which swap is
+// made.
+pub live band_heat = find_band_heat()
+
+fn find_band_heat() -> HeatMap? {
+  (id, form) = (try @held, (try @pot).form)
+  if @is_choosing { return heat_for_swapping(game.studio, id, form, @shelf) }
+  heat_for_setting_down(game.studio, id, @shelf)
+}
 
 fn find_landing() -> Landing? {
   (x, y) = try @aim

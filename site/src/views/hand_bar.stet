@@ -15,7 +15,12 @@ pub view HandBar() {
         <strong>
           "{pot_title(pot, game.studio.ledger.terms(id))}, best at {pot.glaze.ideal}°. "
         </strong>
-        if hand.is_choosing { {swap_advice(hand.refusal?.1)} } else { {advice(pot, hand.landing)} }
+        if hand.is_choosing {
+          {swap_advice(hand.refusal?.1)}
+          if hand.band_heat is none { " A swap may move this shelf, and change its heat." }
+        } else {
+          {advice(pot, hand.landing)}
+        }
       } else {
         {next_step()}
       }
