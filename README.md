@@ -162,13 +162,16 @@ These gaps apply to every rule below:
 - Only tested: the reason that's given for a refusal.
 
 **A pot's grade follows from its glaze and the heat where it stood** (pots.stet, heat.stet,
-firing.stet, apprentice.stet).
+firing.stet, band.stet, apprentice.stet).
 - Proved: each pot in the kiln is fired at the forecast for its place, plus a drift that's within the
   burner's limit. Its grade goes by how far that is from the glaze's ideal, and a nearer heat never
   lowers its value. No move or new week changes a pot's form or glaze.
 - Proved: a pot that's forecast to be safe comes out fine or better, whatever the drift.
 - Proved: a shelf's base heat falls in proportion to how far up the kiln it stands. That the pots on it
   get cooler too is part of the forecast, and is only tested.
+- Proved: the lit band goes by just the heat that its shelf will have, once the held pot is set down
+  there or swapped with a pot there. While you choose, it's out just when such a swap would move the
+  shelf. That it's drawn where that heat gives a prize is only tested.
 - Proved: whatever the apprentice packs is safe, and the pots that were there keep their places and
   their heat. A later move, such as an upgrade, can still change that heat.
 

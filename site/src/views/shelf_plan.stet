@@ -50,7 +50,9 @@ pub view ShelfPlan() {
     <rect x={-firebox} y={-wall} width={width} height={depth} rx="16" fill="url(#bricks)"/>
     <Surround map={@map}/>
     <HeatBands map={@map}/>
-    if hand.pot is some(pot) and hand.band_heat is some(heat) { <GlazeBand map={heat} glaze={pot.glaze}/> }
+    if hand.pot is some(pot) and hand.band_heat is some(heat) {
+      <GlazeBand map={heat} glaze={pot.glaze}/>
+    }
     for id, placed in game.studio.kiln.load key id {
       if placed.spot.shelf == hand.shelf { <StandingPot id={id} spot={placed.spot}/> }
     }
