@@ -1,5 +1,5 @@
 import test_tabs { css }
-import ../player { advice, go_to, open_with_cash, pack, shelves, show_shelf }
+import ../player { advice, go_to, open_with_cash, pack, shelves, show_shelf, take_pieces }
 
 with test_tabs
 
@@ -53,4 +53,29 @@ test "with all three offers taken, the apprentice packs everything that's due" {
   fates = tab.texts(css(".rack small:last-child"))
   expect fates.count(fate => fate == "back to Inés") == 3 and fates.has("back to Wren")
   expect fates.has("sold")
+}
+
+const wont_lift =
+  "They won’t lift pots that were already packed. Unpack the upper shelves, and ask again."
+
+test "the apprentice says why they left the shelves under a packed pot bare, and only then" {
+  tab = open_with_cash(300)
+  go_to(tab, "Upgrades")
+  tab.click("Hire for $300")
+  take_pieces(tab, "Inés", 3)
+  show_shelf(tab, 3)
+  pack(tab, "Cobalt mug", [(205, 195)])
+  tab.click("Apprentice, pack these")
+  expect shelves(tab)[..2] == ["empty", "empty"]
+  counts = "no safe place for 4 pots. That leaves out 3 pieces that are due this week."
+  expect tab.texts(css(".toast")) == ["Your apprentice found {counts} {wont_lift} ×"]
+
+  tab.click(css(".toast button"))
+  for button in ["Unpack all", "Apprentice, pack these"] { tab.click(button) }
+  expect shelves(tab).map(it => it.first_bytes(6)) == ["4 pots", "2 pots", "3 pots"]
+  expect tab.count(css(".toast")) == 0
+
+  for button in ["Rent to Wren for $85", "Rent to Tomo for $64"] { tab.click(button) }
+  for button in ["Unpack all", "Apprentice, pack these"] { tab.click(button) }
+  expect tab.texts(css(".toast")) == ["Your apprentice found no safe place for 7 pots. ×"]
 }
