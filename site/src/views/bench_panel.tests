@@ -1,5 +1,11 @@
 import test_tabs { css }
-import ../player { advice, go_to, open_with_cash, pack, shelves, show_shelf, take_pieces }
+import ../player {
+  advice, go_to, open_with, open_with_cash, pack, saved_game, shelves, show_shelf, take_pieces,
+}
+import ../rules/apprentice { busy_studio }
+import ../rules/kiln { Spot }
+import ../rules/pots { Form, Pot }
+import ../rules/studio { Equipment, Studio }
 
 with test_tabs
 
@@ -78,4 +84,45 @@ test "the apprentice says why they left the shelves under a packed pot bare, and
   for button in ["Rent to Wren for $85", "Rent to Tomo for $64"] { tab.click(button) }
   for button in ["Unpack all", "Apprentice, pack these"] { tab.click(button) }
   expect tab.texts(css(".toast")) == ["Your apprentice found no safe place for 7 pots. ×"]
+}
+
+// The ticket's rule, written out plainly.
+fn is_too_tall_to_go_under(after: Studio, id: Int, before: Studio) -> Bool {
+  for _, packed in before.kiln.load {
+    for shelf in 0..packed.spot.shelf {
+      beside = after.kiln.load.values().filter(placed => placed.spot.shelf == shelf)
+      if beside.all(placed => placed.form.height < after.pots[id].form.height) { return true }
+    }
+  }
+
+  false
+}
+
+test "however the kiln was begun, they say so just when a pot is too tall to go under one" {
+  set_time_limit(120s)
+  hired = Equipment { chamber: :backyard, shelving: :fireclay, burner: :hearth, crew: :apprentice }
+
+  // The player has begun with a pot of each of these forms, on the shelf that's beside it.
+  begun: List<(Form, Int)> = each(
+    [],
+    [(Form.mug, 0)],
+    [(Form.plate, 1)],
+    [(Form.mug, 2)],
+    [(Form.plate, 0), (Form.mug, 1)],
+    [(Form.mug, 0), (Form.mug, 1)],
+    [(Form.vase, 0), (Form.plate, 1)],
+    [(Form.vase, 0), (Form.plate, 2)],
+  )
+  var before =
+    busy_studio(hired, begun.map(((form, _)) => Pot { form, glaze: :cobalt }), each(0..3))
+  for at, id in before.pots.keys()[before.pots.size - begun.size..] {
+    before.place(id, Spot { shelf: begun[at].1, x: 220, y: 150 })
+  }
+
+  tab = open_with(before)
+  tab.click("Apprentice, pack these")
+  after = saved_game(tab)
+  left = after.pots.keys().filter(id => not after.kiln.load.has(id))
+  expect tab.texts(css(".toast")).any(message => message.ends_with("{wont_lift} ×"))
+    == left.any(id => is_too_tall_to_go_under(after, id, before))
 }
