@@ -114,6 +114,9 @@ could make it one, and otherwise *safe*.
 
 - **The apprentice** first packs the pieces that are due this week, as if nothing else were on the
   bench, and then uses the room that's left. If a due piece stays out, their message says how many.
+- **They won't lift pots that were packed before you asked,** so they may leave the shelves beneath
+  those bare. If a pot that stays out is taller than the headroom of any such shelf, their message ends
+  "They won’t lift pots that were already packed. Unpack the upper shelves, and ask again."
 - **Ending the week** asks first just when a neighbor's piece is spoiled, at risk, or due and on the
   bench. The question lists those pieces. It says what's owed if the forecast holds, and apart from
   that, what the pieces at risk could cost.

@@ -185,6 +185,15 @@ fn would_lift_pots(kiln: Kiln, shelf: Int, pot: Pot) -> Bool {
   pot.form.height > kiln.headroom(shelf) and has_pots_above(kiln, shelf)
 }
 
+// Whether the pot is too tall for some shelf that's beneath a pot in this kiln.
+pub fn is_too_tall_to_go_under(kiln: Kiln, pot: Pot) -> Bool {
+  for shelf in 0..kiln.shelving.count {
+    if would_lift_pots(kiln, shelf, pot) { return true }
+  }
+
+  false
+}
+
 fn has_pots_above(kiln: Kiln, shelf: Int) -> Bool {
   kiln.load.any((_, placed) => placed.spot.shelf > shelf)
 }

@@ -2,6 +2,7 @@ import widgets/toasts
 import ../game
 import ../hand
 import ../keys
+import ../rules/apprentice { is_too_tall_to_go_under }
 import ../rules/bench { Pile, piles }
 import ../words { due_text, pot_title }
 import ./pot_drag
@@ -9,6 +10,7 @@ import ./pottery { Portrait }
 
 fn ask_apprentice() {
   hand.let_go()
+  begun = copy game.studio.kiln
   if not game.play(:pack_the_rest) { return }
   left = game.studio.pots.keys().filter(id => not game.studio.kiln.load.has(id))
   if left.is_empty() { return }
@@ -16,6 +18,11 @@ fn ask_apprentice() {
   due = left.count(id => game.studio.is_due(id))
   if due > 0 {
     message += " That leaves out {due.with_noun("piece that’s", "pieces that are")} due this week."
+  }
+
+  if left.any(id => is_too_tall_to_go_under(begun, game.studio.pots[id])) {
+    message += " They won’t lift pots that were already packed."
+    message += " Unpack the upper shelves, and ask again."
   }
 
   toasts.show(message)

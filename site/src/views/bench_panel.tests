@@ -37,9 +37,8 @@ test "the apprentice says how many pots they left out, and how many of those are
   go_to(tab, "Upgrades")
   tab.click("Hire for $300")
   tab.click("Apprentice, pack these")
-  expect tab.is_visible(
-    "Your apprentice found no safe place for 1 pot. That leaves out 1 piece that’s due this week."
-  )
+  counts = "no safe place for 1 pot. That leaves out 1 piece that’s due this week."
+  expect tab.is_visible("Your apprentice found {counts} {wont_lift}")
   expect tab.texts(css(".pile .name")) == ["Oxblood vase"]
 }
 
@@ -87,7 +86,7 @@ test "the apprentice says why they left the shelves under a packed pot bare, and
 }
 
 // The ticket's rule, written out plainly.
-fn is_too_tall_to_go_under(after: Studio, id: Int, before: Studio) -> Bool {
+fn is_taller_than_a_shelf_beneath(after: Studio, id: Int, before: Studio) -> Bool {
   for _, packed in before.kiln.load {
     for shelf in 0..packed.spot.shelf {
       beside = after.kiln.load.values().filter(placed => placed.spot.shelf == shelf)
@@ -124,5 +123,5 @@ test "however the kiln was begun, they say so just when a pot is too tall to go 
   after = saved_game(tab)
   left = after.pots.keys().filter(id => not after.kiln.load.has(id))
   expect tab.texts(css(".toast")).any(message => message.ends_with("{wont_lift} ×"))
-    == left.any(id => is_too_tall_to_go_under(after, id, before))
+    == left.any(id => is_taller_than_a_shelf_beneath(after, id, before))
 }
