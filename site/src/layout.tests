@@ -1,7 +1,9 @@
 // Whether everything on the page can be read and pressed, from the narrowest phone up.
 import json
-import test_tabs { BrowserTab, css, open_blank_tab }
+import test_tabs { BoundingBox, BrowserTab, css, open_blank_tab }
+import ./player { go_to }
 import ./rules/studio { Studio }
+import ./views/opening { hill_kiln_with }
 
 with test_tabs
 
@@ -26,4 +28,64 @@ test "on a touch screen 320 px wide, the title is clear of the tools, and a tap 
   tab.finger_down(css("h1"), title.width - 15.0, title.height / 2.0)
   tab.finger_up()
   expect tab.texts(css("#cash")) == ["$110"]
+}
+
+const words = ":is(h1, h2, h3, p, dt, dd, small, strong, figcaption, .name, .badge, .scale li)"
+const buttons = ":is(button, select, summary)"
+
+// These are at the narrow end of each layout.
+const widths: List<Int> = [320, 345, 360, 376, 390, 430, 736, 900, 1120, 1280]
+
+fn holds(outer: BoundingBox, inner: BoundingBox) -> Bool {
+  outer.x - 1.0 <= inner.x
+    and inner.x + inner.width <= outer.x + outer.width + 1.0
+    and outer.y - 1.0 <= inner.y
+    and inner.y + inner.height <= outer.y + outer.height + 1.0
+}
+
+// Whether one box is partly over the other, or beside it by less than `gap`.
+fn clash(a: BoundingBox, b: BoundingBox, gap: F64) -> Bool {
+  wider = BoundingBox {
+    x: a.x - gap,
+    y: a.y + 2.0,
+    width: a.width + 2.0 * gap,
+    height: a.height - 4.0,
+  }
+
+  wider.overlaps(b) and not holds(a, b) and not holds(b, a)
+}
+
+fn expect_all_apart(tab: BrowserTab, within: Str) {
+  for width in widths {
+    tab.resize(width, 4000)
+    expect (width, tab.overflows_horizontally(css("html, {within} {words}"))) == (width, false)
+
+    // A pile's lines are centered in boxes as wide as the pile, which touch the next pile's.
+    texts = tab.bounding_boxes(css("{within} {words}:not(.pile *)"))
+    controls = tab.bounding_boxes(css("{within} {buttons}"))
+    for text in texts {
+      expect (width, text, texts.filter(other => clash(text, other, 1.0))) == (width, text, [])
+      expect (width, text, controls.filter(other => clash(text, other, -0.5))) == (width, text, [])
+    }
+  }
+}
+
+test "at any width, by touch or mouse, no words run into a button or other words" {
+  set_time_limit(120s)
+  tab = open_on(each(true, false), if each(false, true) { hill_kiln_with(80) } else { Studio() })
+  for corner in ["Wheel", "Upgrades", "Neighbors"] {
+    go_to(tab, corner)
+    expect_all_apart(tab, ".studio")
+  }
+
+  for button in [css(".offer:first-child button"), css(".piles > :first-child .pile")] {
+    tab.click(button)
+  }
+
+  expect_all_apart(tab, ".studio")
+  for button in ["How to play", "The books", css("#forecast > button")] {
+    tab.click(button)
+    expect_all_apart(tab, "dialog[open]")
+    tab.press("escape")
+  }
 }
