@@ -21,7 +21,8 @@
   margin: 0;
   translate: 50%;
   color: var(--muted-foreground);
-  font-size: clamp(0.58rem, 2vw, 0.72rem);
+  /* The nearest two heats are less than a tenth of the scale apart. */
+  font-size: min(3.1cqw, 0.72rem);
 }
 
 .scale li::before {

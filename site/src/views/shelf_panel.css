@@ -9,3 +9,10 @@
   .shelf-tab { min-width: 0 }
   .shelf-tab small { font-size: 0.6rem }
 }
+
+/* With four or five shelves, each tab has two lines for its count and height, even while it's empty. */
+@media (width < 27rem) {
+  .crowded { font-size: 0.82rem }
+  .crowded small { width: min-content; min-height: 2lh; white-space: normal }
+  .crowded small span { white-space: nowrap }
+}

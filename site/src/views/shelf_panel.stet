@@ -20,8 +20,8 @@ pub view ShelfPanel() {
       on.select={hand.show_shelf(value)}
     >
       view label(shelf) {
-        <span class="shelf-tab" id="shelf-tab-{shelf}">
-          "Shelf {shelf + 1} " <small>{contents(@kiln, shelf)}</small>
+        <span class="shelf-tab" class.crowded={@shelves.size > 3} id="shelf-tab-{shelf}">
+          "Shelf {shelf + 1} " <Contents kiln={@kiln} shelf={shelf}/>
         </span>
       }
     </tabs.Tabs>
@@ -31,11 +31,14 @@ pub view ShelfPanel() {
   </section>
 }
 
-fn contents(kiln: Kiln, shelf: Int) -> Text {
+view Contents(kiln: Kiln, shelf: Int) {
   count = kiln.load.count((_, placed) => placed.spot.shelf == shelf)
-  if count == 0 {
-    "empty"
-  } else {
-    "{count.with_noun("pot", "pots")}, {centimeters(kiln.headroom(shelf))}"
-  }
+
+  <small>
+    if count == 0 {
+      "empty"
+    } else {
+      <span>"{count.with_noun("pot", "pots")},"</span> " " <span>{centimeters(kiln.headroom(shelf))}</span>
+    }
+  </small>
 }
