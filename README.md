@@ -9,13 +9,6 @@ It's written in Stet, whose pages are experimental. It has only been tried in Ch
     stet test
     stet prove
 
-## A question for the owner
-
-**Is it right to refuse a swap that doesn't fit?** You asked for any two pots to trade places, whatever
-their forms, with nothing sliding. But a bowl at a mug's exact center can overlap the next pot or hang
-over the edge, and a vase in a mug's place can lift the stack through the roof. SPEC.md says that pots
-never overlap or exceed their headroom, so just those swaps are refused, and the page says why.
-
 ## How to play
 
 Each week:
@@ -64,9 +57,9 @@ any shelf. It's disabled when no other pot is packed.
   and no pot changes its form, glaze, owner or terms. Afterward your hand is empty.
 - **It's free, and doesn't ask first,** even if it worsens a grade. Like any other move, it can change
   a shelf's height, and so the heat of those above. It's one step of Undo, and is saved.
-- **It's refused** if, with both pots moved, one would overlap another pot or hang over an edge, or the
-  stack would hit the roof. Nothing changes, the line under the shelf says why, and you can choose
-  again.
+- **A swap that doesn't fit is refused.** That's if, with both pots moved, one would overlap another pot
+  or hang over an edge, or the stack would hit the roof. Nothing changes, the line under the shelf says
+  why, and you can choose again.
 - **While you're choosing,** that line says so, and you can change shelves. Choosing bare shelf or the
   held pot does nothing, and packed pots can't be dragged.
 - **No band is lit** on a shelf that an allowed swap with any pot there would raise or lower. It shows
@@ -74,7 +67,7 @@ any shelf. It's disabled when no other pot is packed.
 - **To stop choosing,** press Swap again, which keeps the pot in hand. Letting go of the pot in any way
   ends it too, and so does having no other pot left in the kiln.
 - **By keys,** S presses Swap. Page Up and Page Down change shelves, Tab goes from pot to pot, and Enter
-  or Space chooses one.
+  or Space chooses one. Page Up and Page Down work only from the shelf or a pot.
 
 ### The neighbors remember
 
@@ -114,6 +107,8 @@ could make it one, and otherwise *safe*.
 
 - **The apprentice** first packs the pieces that are due this week, as if nothing else were on the
   bench, and then uses the room that's left. If a due piece stays out, their message says how many.
+- **They may move a due piece that they've packed,** to fit other pots in. It stays in the kiln and
+  safe, but may lose its prize.
 - **They won't lift pots that were packed before you asked,** so they may leave the shelves beneath
   those bare. If a pot that stays out is taller than the headroom of any such shelf, their message ends
   "They won’t lift pots that were already packed. Unpack the upper shelves, and ask again."
@@ -223,9 +218,9 @@ week.stet).
   price. No more is paid than the two totals together.
 - Only tested: that the page shows this warning and waits for a yes, that a yes counts only if the game
   hasn't changed since, and that the question doesn't give away the drift. So are the counts in a
-  promise and in the messages.
-- Proved: once the apprentice has packed the due pieces that they can, none of those loses its place in
-  the kiln to the pots that they pack next.
+  promise and in the messages, and when the apprentice says that they won't lift pots.
+- Proved: once the apprentice has packed the due pieces that they can, each stays in the kiln and safe
+  while they pack the rest. It may be moved, and lose its prize.
 - Only tested: that the apprentice packs anything at all, and packs every due piece that they would if
   the due pieces were alone on the bench. Over many test loads, putting those first costs less than one
   pot in fifty, though a single load can lose more.
@@ -264,8 +259,8 @@ new game. Damage that passes them goes unnoticed.
 
 It uses the look, icons, tabs, dialog, toasts, tooltips, shortcuts, extra/data_table, and
 extra/sortable's `dragging`. It leaves out `Sortable` itself, which orders a list, since a pot is
-dropped at a point, and extra/undo, whose whole copies of the game would be too large to save. It also leaves out menus, since the four tools fit in the header. The
-question before a firing is a plain list and not a data_table, since it has nothing to sort or
-filter, and a card for each line would crowd a phone. So are the two lists of trust, which have at
-most six short lines. The number of pieces to take is the browser's own select, since its options
-are plain text.
+dropped at a point, and extra/undo, whose whole copies of the game would be too large to save. It also
+leaves out menus, since the four tools fit in the header. The question before a firing is a plain list
+and not a data_table, since it has nothing to sort or filter, and a card for each line would crowd a
+phone. So are the two lists of trust, which have at most six short lines. The number of pieces to take
+is the browser's own select, since its options are plain text.

@@ -43,7 +43,8 @@ pub fn pack_the_rest(edit studio: Studio) {
   claim has_added_safely(studio, before)
   claim studio.is_repacking_of(old studio)
 
-  // No due piece that found a place loses it to the pots that are packed afterward.
+  // A due piece that was packed may be moved for the pots that come afterward, but stays in the
+  // kiln.
   spec due_alone = with_due_packed(old studio).kiln
   claim holds_all_of(studio.kiln, due_alone)
 

@@ -38,7 +38,8 @@ view Contents(kiln: Kiln, shelf: Int) {
     if count == 0 {
       "empty"
     } else {
-      <span>"{count.with_noun("pot", "pots")},"</span> " " <span>{centimeters(kiln.headroom(shelf))}</span>
+      <span>"{count.with_noun("pot", "pots")},"</span> " "
+      <span>{centimeters(kiln.headroom(shelf))}</span>
     }
   </small>
 }
