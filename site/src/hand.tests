@@ -28,6 +28,18 @@ test "two clicks in one place set down two pots side by side, and a reload keeps
   expect tab.texts(css(".pile .name")) == ["Celadon mug", "Cobalt mug"]
 }
 
+test "a plate that has no gap near it says so, and isn't set down" {
+  tab = open_tab("/")
+  for button in ["Plate", "Throw one cobalt plate"] { tab.click(button) }
+  pack(tab, "Cobalt mug", [(220, 150)])
+  expect advice(tab) == "The tallest pot sets a shelf’s height, so keep tall pots together."
+  tab.click(pile("Cobalt plate"))
+  click_shelf(tab, 220, 150)
+  expect tab.texts(css(".held .refusal")) == ["No room"]
+  expect advice(tab) == "Cobalt plate, best at 1230°. There’s no room for it here."
+  expect shelves(tab) == ["1 pot, 10 cm", "empty", "empty"]
+}
+
 test "a pot can be moved to another shelf, and back to the bench" {
   tab = open_tab("/")
   pack(tab, "Honey mug", [(385, 55)])

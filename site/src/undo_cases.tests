@@ -1,7 +1,8 @@
 // Undo across reloads and tabs, played on the page.
 import random
 import test_tabs { BrowserTab, css, open_tab, role }
-import ./player { go_to, let_week_pass, open_with, pack, pile, saved_game, shelves }
+import ./player { go_to, let_week_pass, open_saved, open_with, pack, pile, saved_game, shelves }
+import ./rules/saves { saved_with_steps }
 import ./rules/studio { Equipment, Studio, studio_with }
 
 with test_tabs
@@ -56,6 +57,15 @@ test "one tab takes back both tabs' moves, newest first, but not a game that was
     tab.reload()
     expect cash(tab) == "$120" and tab.is_disabled("Undo")
   }
+}
+
+test "an earlier version's save loads with its Undo, which takes back every kind of move" {
+  tab = open_saved(saved_with_steps.utf8_lossy())
+  expect cash(tab) == "$676" and shelves(tab) == ["empty", "empty", "empty"]
+  tab.click("Undo")
+  expect shelves(tab) == ["4 pots, 10 cm", "2 pots, 10 cm", "2 pots, 10 cm"]
+  for _ in 0..9 { tab.click("Undo") }
+  expect cash(tab) == "$1,000" and tab.is_disabled("Undo")
 }
 
 // Week 31 with the best of everything, and every offer so far in the ledger.

@@ -20,6 +20,9 @@ test "a game that the first version saved can still be read" {
 // has been paid for her three bowls.
 pub const saved_before_trust: [u8] = embed "saved_before_trust.json"
 
+// The first version to keep Undo's steps saved this in week 1, after one move of each kind.
+pub const saved_with_steps: [u8] = embed "saved_with_steps.json"
+
 test "a game from before trust has everyone at 5, whatever its last week did to them" {
   studio = read_save(saved_before_trust.utf8_lossy()) else panic("It was refused.")
   expect Neighbor.all.all(neighbor => studio.trust.of(neighbor) == 5)

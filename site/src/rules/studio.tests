@@ -18,6 +18,12 @@ pub fn with_trust(studio: Studio, levels: [Trust]) -> Studio {
   Studio { ..studio, trust: trusts_at(levels) }
 }
 
+pub fn with_luck(studio: Studio, luck: Int) -> Studio {
+  var changed = copy studio
+  changed.week.draft.luck = luck
+  changed
+}
+
 pub fn with_offers(studio: Studio, offers: List<Offer>) -> Studio {
   Studio { ..studio, week: Week { ..studio.week, offers } }
 }

@@ -1,9 +1,9 @@
 import test_tabs { BrowserTab, css, open_tab, wait }
-import ../player { go_to, open_with, pack, show_shelf, studio_with_cash }
+import ../player { advice, go_to, open_with, pack, saved_game, show_shelf, studio_with_cash }
 import ../rules/apprentice { pack_the_rest }
 import ../rules/ledger { Terms }
 import ../rules/pots { Glaze, Pot }
-import ../rules/studio { Studio, with_offers }
+import ../rules/studio { Studio, with_luck, with_offers }
 import ../rules/week { Offer, Week }
 
 with test_tabs
@@ -50,6 +50,36 @@ test "it names each pot and the heat that it wanted, with no need to hover" {
   tab.click("Open the kiln")
   expect tab.texts(css(".rack li", showing: "Waster"))[0].starts_with("Honey mug best at 1180°")
   expect tab.texts(css(".rack li", showing: "Second"))[0].starts_with("Tenmoku mug best at 1270°")
+}
+
+test "a seventh mug is one too many for the market, so the cheapest goes at half price" {
+  tab = open_tab("/")
+  expect tab.count(css(".glut")) == 0
+  for button in ["Mug", "Honey", "Throw one honey mug"] { tab.click(button) }
+  expect tab.texts(css(".glut")) == ["You have 7"]
+  pack(tab, "Honey mug", [(385, 55), (385, 245), (275, 245)])
+  pack(tab, "Cobalt mug", [(205, 195), (275, 55)])
+  pack(tab, "Celadon mug", [(95, 245)])
+  show_shelf(tab, 2)
+  pack(tab, "Celadon mug", [(120, 245)])
+  for button in ["Fire 7 pots", "Open the kiln"] { tab.click(button) }
+  expect tab.count(css(".rack small", text: "sold")) == 6
+  expect tab.texts(css(".rack li", showing: "half price"))
+    == ["Honey mug best at 1180° Prize 1185° $9 half price"]
+  expect tab.texts(css(".opening dl div"))[0] == "Your pots $141"
+
+  tab.click("On to week 2")
+  expect tab.texts(css("#week, #cash")) == ["2", "$111"]
+  expect advice(tab) == "The wind has moved the hot spot. Throw pots to suit this week’s heat."
+}
+
+test "the report says when the fire ran just as forecast, and when it ran cool" {
+  (luck, heat, ran) = each((0, 1195, "just as forecast"), (-100, 1183, "12° cool"))
+  tab = open_with(with_luck(Studio(), luck))
+  pack(tab, "Honey mug", [(385, 55)])
+  for button in ["Fire 1 pot", "Open the kiln"] { tab.click(button) }
+  expect tab.texts(css(".rack .grade")) == ["Prize {heat}°"]
+  expect tab.texts(css("#summary")) == ["The fire ran {ran}, and 1 of 1 came out fine or better."]
 }
 
 test "a reload while the kiln burns neither loses the firing nor repeats it" {
@@ -132,4 +162,26 @@ test "sixty good pots win the game, and fifty-nine don't" {
   expect tab.count(css(".rack li")) == mugs
   tab.click("On to week 3")
   expect tab.texts(css("#best")) == ["{mugs} of 60"]
+}
+
+test "a second full kiln has the same heading, but doesn't win the game again" {
+  set_time_limit(120s)
+  tab = open_with(hill_kiln_with(60))
+  for button in ["Fire 60 pots", "Open the kiln"] { tab.click(button) }
+  expect tab.is_visible("One full kiln!") and tab.has_text(css(".opening"), "you’ve won")
+  for button in ["On to week 3", "Mug"] { tab.click(button) }
+  for glaze in [Glaze.celadon, :tenmoku] {
+    tab.click(glaze.label)
+    for _ in 0..3 {
+      for button in ["Buy 10 kg, $10", "Buy 5 coats, ${glaze.jar_price}"] { tab.click(button) }
+      for _ in 0..5 { tab.click("Throw one {glaze.name} mug") }
+    }
+  }
+
+  for button in ["Apprentice, pack these", css("#forecast .primary"), "Open the kiln"] {
+    tab.click(button)
+  }
+
+  expect saved_game(tab).books[2].good_pots >= 60
+  expect tab.is_visible("One full kiln!") and not tab.has_text(css(".opening"), "you’ve won")
 }

@@ -1,5 +1,6 @@
 import test_tabs { BrowserTab, css, in_row }
-import ../player { go_to, open_with_cash, pack, shelves }
+import ../player { go_to, open_with, open_with_cash, pack, shelves }
+import ../rules/studio { Equipment, studio_with }
 
 with test_tabs
 
@@ -27,6 +28,16 @@ test "a larger kiln is taller, and burns more wood" {
   tab.click("Buy for $600")
   expect tab.texts(css("#spare, .cover"))
     == ["48 cm to the roof", "Rent covers $0 of the $260 wood"]
+}
+
+test "once the last upgrade is bought, the list says that there are no more" {
+  all_but_one = Equipment { chamber: :hill, shelving: :carbide, burner: :grate, crew: :thrower }
+  tab = open_with(studio_with(all_but_one, 500))
+  go_to(tab, "Upgrades")
+  no_more = "You have the best of everything. Now fill it."
+  expect not tab.is_visible(no_more)
+  tab.click("Buy for $500")
+  expect tab.is_visible(no_more) and tab.count(css(".upgrade")) == 0
 }
 
 test "an upgrade says what it has harmed, and says nothing if it harms nothing" {
