@@ -37,9 +37,9 @@ pub fn is_still(seen: Studio) -> Bool {
   @studio == seen
 }
 
-pub fn step_back() { change(it => it.undo()) }
+pub fn undo() { change(it => it.undo()) }
 
-pub fn step_forward() { change(it => it.redo()) }
+pub fn redo() { change(it => it.redo()) }
 
 // Ends the week that the player has `seen`. Returns false if another tab has changed it since.
 pub fn end_week(seen: Studio) -> Bool {

@@ -134,10 +134,10 @@ pub fn put_on_bench() {
 
 pub fn undo() {
   let_go()
-  game.step_back()
+  game.undo()
 }
 
 pub fn redo() {
   let_go()
-  game.step_forward()
+  game.redo()
 }

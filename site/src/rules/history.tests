@@ -1,4 +1,4 @@
-import ./moves { as_moves }
+import ./moves { Choice, as_moves }
 import ./saves { read_history, saved_before_trust }
 import ./studio { Equipment, studio_with }
 
@@ -10,7 +10,7 @@ fn reloaded(history: History) -> History {
 
 test "any moves are undone exactly, with a reload before each, and are redone exactly" (
   equipment: Equipment,
-  choices: List<moves.Step>,
+  choices: List<Choice>,
 ) {
   var history = History(studio_with(equipment, 9000)), earlier = List<Text>()
   for choice in choices {

@@ -10,7 +10,8 @@ import ./week { Offer }
 
 pub type Small = Int where 0 <= it <= 20
 
-pub type Step =
+// What a careless player might do next. `as_moves` fits it to the game, as any number of moves.
+pub type Choice =
   | rent(Neighbor)
   | rent_some(owner: Neighbor, count: Small)
   | throw(Form)
@@ -27,9 +28,9 @@ fn offer_from(studio: Studio, owner: Neighbor) -> Offer? {
   studio.week.offers.first_where(offer => offer.terms.owner == owner)
 }
 
-pub fn as_moves(studio: Studio, step: Step) -> List<Move> {
+pub fn as_moves(studio: Studio, choice: Choice) -> List<Move> {
   kiln = studio.kiln
-  match step {
+  match choice {
     :rent(owner) => [:accept(owner, offer_from(studio, owner)?.count else 1)]
     :rent_some(owner, count) => [:accept(owner, count % 5)]
     :throw(form) => [:throw(Pot { form, glaze: :cobalt })]
@@ -79,16 +80,16 @@ fn end_and_audit(edit studio: Studio, edit owed: Map<Int, Terms>, seed: Int) {
   expect owed.all((_, terms) => terms.due > report.week)
 }
 
-fn play_and_audit(take start: Studio, steps: List<Step>, seed: u32) {
+fn play_and_audit(take start: Studio, choices: List<Choice>, seed: u32) {
   var studio = start, owed = Map<Int, Terms>()
-  for step in steps + List.filled(3, Step.end_week) {
+  for choice in choices + List.filled(3, Choice.end_week) {
     before = copy studio
-    for move in as_moves(studio, step) { _ = make_move(edit studio, move) }
-    if step is :end_week {
+    for move in as_moves(studio, choice) { _ = make_move(edit studio, move) }
+    if choice is :end_week {
       end_and_audit(edit studio, edit owed, seed + before.week.number)
     }
 
-    if as_moves(before, step) is [:accept(owner, count)]
+    if as_moves(before, choice) is [:accept(owner, count)]
         and offer_from(before, owner) is some(offer) {
       brought = studio.pots.keys().filter(id => not before.pots.has(id))
       expect brought.size == if count <= offer.count { count } else { 0 }
@@ -103,37 +104,37 @@ fn play_and_audit(take start: Studio, steps: List<Step>, seed: u32) {
 }
 
 test "however carelessly it's played, each piece is reported and paid for once" (
-  steps: List<Step>,
+  choices: List<Choice>,
   seed: u32,
 ) {
-  play_and_audit(Studio(), steps, seed)
+  play_and_audit(Studio(), choices, seed)
 }
 
 test "that holds with any equipment, and for a player who can afford more" (
   equipment: Equipment,
-  steps: List<Step>,
+  choices: List<Choice>,
   seed: u32,
 ) {
-  play_and_audit(studio_with(equipment, 9000), steps, seed)
+  play_and_audit(studio_with(equipment, 9000), choices, seed)
 }
 
 test "and however far the neighbors trust the player" (
   levels: [Trust; 6],
-  steps: List<Step>,
+  choices: List<Choice>,
   seed: u32,
 ) {
-  play_and_audit(with_trust(Studio(), levels), [Step.end_week] + steps, seed)
+  play_and_audit(with_trust(Studio(), levels), [Choice.end_week] + choices, seed)
 }
 
 test "and when every upgrade is bought with the neighbors' pieces in the kiln" (seed: u32) {
-  var steps = List<Step>()
+  var choices = List<Choice>()
   for _ in 0..8 {
-    steps += Neighbor.all.map(owner => Step.rent(owner))
-    steps += [Step.stand(0, 1, 9, 9), :ask_apprentice, :upgrade(0), :end_week]
+    choices += Neighbor.all.map(owner => Choice.rent(owner))
+    choices += [Choice.stand(0, 1, 9, 9), :ask_apprentice, :upgrade(0), :end_week]
   }
 
   first = Equipment { chamber: :backyard, shelving: :fireclay, burner: :hearth, crew: :alone }
-  play_and_audit(studio_with(first, 90_000), steps, seed)
+  play_and_audit(studio_with(first, 90_000), choices, seed)
 }
 
 test "nobody packs for a potter who works alone" {
