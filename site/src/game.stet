@@ -3,15 +3,15 @@ import storage
 import ./rules/equipment { Upgrade }
 import ./rules/history { History }
 import ./rules/moves { Move }
-import ./rules/saves { read_history }
+import ./rules/saves { Save, read_save }
 import ./rules/studio { Studio }
 import ./rules/warnings { Harm }
 
-live save = storage.slot("one-full-kiln", History(Studio()), from_text: read_history)
+live save = storage.slot("one-full-kiln", Save.whole(History(Studio())), from_text: read_save)
 
-pub live studio = @save.value.studio
-pub live can_undo = @save.value.can_undo()
-pub live can_redo = @save.value.can_redo()
+pub live studio = @save.value.history().studio
+pub live can_undo = @save.value.history().can_undo()
+pub live can_redo = @save.value.history().can_redo()
 pub live is_save_unreadable = @save.is_unreadable
 
 // The week's report if it ended now, with no drift.
@@ -49,16 +49,16 @@ pub fn end_week(seen: Studio) -> Bool {
 
 pub fn start_over() {
   @save.read_again()
-  @save.set(@save.value.started_over())
+  @save.set(:whole(@save.value.history().started_over()))
 }
 
-// If there's no room for the steps, the game is saved alone, and only this tab has them.
+// Each change tries for a whole save. If there's no room, only this tab has the steps.
 fn change<R: Owned>(make_change: pure fn(edit History) -> R) -> R {
   answer = @save.change(it => {
-    it.set_saves_past(true)
-    make_change(edit it)
+    if it is :game_alone(history) { it = :whole(history) }
+    make_change(edit it.history())
   })
 
-  if @save.has_failed { @save.change(it => it.set_saves_past(false)) }
+  if @save.has_failed { @save.change(it => it = :game_alone(copy it.history())) }
   answer
 }

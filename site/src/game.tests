@@ -4,7 +4,7 @@ import ./player {
   advice, go_to, open_with, open_with_cash, pack, pile, shelves, show_shelf, studio_with_cash,
 }
 import ./rules/kiln { Spot }
-import ./rules/saves { read_history }
+import ./rules/saves { history_in, saved_text }
 
 with test_tabs
 
@@ -127,9 +127,9 @@ test "and the button in its message doesn't take back another tab's later move i
   tab = open_with(elsewhere)
   go_to(tab, "Upgrades")
   tab.click("Buy for $280")
-  var later = read_history(tab.stored(:local, "one-full-kiln") else "") else panic("It's unread.")
+  var later = history_in(tab.stored(:local, "one-full-kiln") else "") else panic("It's unread.")
   expect later.play(copy later.studio, :buy_clay)
-  tab.store(:local, "one-full-kiln", json.encode(later), is_heard: false)
+  tab.store(:local, "one-full-kiln", saved_text(later), is_heard: false)
   tab.click("Take it back")
   expect tab.texts(css("#cash")) == ["$0"]
 }

@@ -118,6 +118,17 @@ test "with room for the game but not its steps, the game is saved, and this tab 
   expect cash(tab) == "$100" and tab.is_disabled("Undo")
 }
 
+test "once there's room again, the next move saves all of the week's steps" {
+  tab = open_tab("/")
+  tab.store(:local, "other", "x".repeat(5 * 1024 * 1024 - 1500))
+  tab.click(buy_clay)
+  tab.store(:local, "other", none)
+  tab.click(buy_clay)
+  tab.reload()
+  for _ in 0..2 { tab.click("Undo") }
+  expect cash(tab) == "$120" and tab.is_disabled("Undo")
+}
+
 test "a tab that couldn't save doesn't undo its way over a week that another has ended" {
   tab = open_tab("/")
   tab.set_storage_full(true)

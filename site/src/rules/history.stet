@@ -1,7 +1,5 @@
 // The game, with the steps that led to it from the start of its week. They're saved as one value,
 // so no tab can have the steps of one week or game beside another.
-import format { Flat }
-import json { Json }
 import ./kiln { Kiln }
 import ./moves { Move, make_move, make_move_as_seen }
 import ./studio { Studio }
@@ -15,10 +13,9 @@ pub data Past { start: Studio, steps: List<Step> }
 pub type History {
   pub readonly studio: Studio,
   // Every new game is alike, so without this another tab might not notice one, and keep its Redo.
-  restarts: Int = 0,
-  past: Past? = none,
+  pub readonly restarts: Int = 0,
+  pub readonly past: Past? = none,
   undone: List<Step> = [],
-  saves_past: Bool = true,
 }
   // As a claim on the value itself, this would make the rules of every move part of the saved type.
   claim every pub method {
@@ -31,21 +28,6 @@ pub spec fn History.is_sound(self) -> Bool {
   not past.steps.is_empty() and identical(replayed(past.start, past.steps), some(@studio))
 }
 
-// The studio's fields are at the top, so a save from before there were steps is one of these too.
-pub data Save { studio: Flat<Studio>, restarts: Int = 0, past: Past? = none }
-pub Save is Json { omits_defaults = true }
-
-pub History is StandIn {
-  fn stand_in(self) -> Save {
-    past = if @saves_past { copy @past } else { none }
-    Save { studio: Flat(@studio), restarts: @restarts, past }
-  }
-
-  fn from_stand_in(take save: Save) -> History? {
-    History { studio: save.studio.value, restarts: save.restarts, past: save.past }
-  }
-}
-
 pub fn History.new(take studio: Studio) -> History {
   claim not result.can_undo() and not result.can_redo()
 
@@ -55,8 +37,6 @@ pub fn History.new(take studio: Studio) -> History {
 pub fn History.can_undo(self) -> Bool { @past is not none }
 
 pub fn History.can_redo(self) -> Bool { not @undone.is_empty() }
-
-pub fn History.set_saves_past(edit self, saves_past: Bool) { @saves_past = saves_past }
 
 // Makes a move that the player chose while looking at `seen`. Returns false if it's refused.
 pub fn History.play(edit self, seen: Studio, move: Move) -> Bool {
@@ -109,6 +89,11 @@ pub fn History.started_over(self) -> History {
   claim not result.can_undo() and not result.can_redo()
 
   History { studio: Studio(), restarts: @restarts + 1 }
+}
+
+// A history as a save has it, which isn't sound until `check_past` has been through it.
+pub fn History.unchecked(take studio: Studio, restarts: Int, take past: Past?) -> History {
+  History { studio, restarts, past }
 }
 
 // A saved past may have been damaged, or played by other rules. It's dropped unless it leads here.

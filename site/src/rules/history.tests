@@ -1,11 +1,12 @@
+import json
 import ./moves { Choice, as_moves }
-import ./saves { read_history, saved_before_trust }
+import ./saves { history_in, saved_before_trust, saved_text }
 import ./studio { Equipment, studio_with }
 
 fn History.make(edit self, move: Move) { _ = @play(copy @studio, move) }
 
 fn reloaded(history: History) -> History {
-  read_history(json.encode(history)) else panic("A game that was played can be read.")
+  history_in(saved_text(history)) else panic("A game that was played can be read.")
 }
 
 test "any moves are undone exactly, with a reload before each, and are redone exactly" (
@@ -17,7 +18,7 @@ test "any moves are undone exactly, with a reload before each, and are redone ex
     for move in as_moves(history.studio, choice) {
       before = copy history
       history.make(move)
-      if history.studio != before.studio { earlier.push(json.encode(before)) }
+      if history.studio != before.studio { earlier.push(saved_text(before)) }
     }
   }
 
@@ -26,17 +27,17 @@ test "any moves are undone exactly, with a reload before each, and are redone ex
     elsewhere = reloaded(elsewhere)
     elsewhere.undo()
     here.undo()
-    expect json.encode(elsewhere) == saved and json.encode(here) == saved
+    expect saved_text(elsewhere) == saved and saved_text(here) == saved
   }
 
   expect not elsewhere.can_undo()
   while here.can_redo() { here.redo() }
-  expect json.encode(here) == json.encode(history)
+  expect saved_text(here) == saved_text(history)
 }
 
 test "a save from before there were steps loads, with nothing to undo" {
   saved = saved_before_trust.utf8_lossy()
-  history = read_history(saved) else panic("It was refused.")
+  history = history_in(saved) else panic("It was refused.")
   expect history.studio == json.decode<Studio>(saved) and not history.can_undo()
 }
 
@@ -53,6 +54,6 @@ test "steps that are damaged, or lead to another game, are dropped, and the game
     (`"start":`, "\"start\":{json.encode(Studio())},\"lost\":"),
   )
   expect reloaded(history).can_undo()
-  damaged = read_history(json.encode(history).replace(before, after)) else panic("It was refused.")
+  damaged = history_in(saved_text(history).replace(before, after)) else panic("It was refused.")
   expect damaged.studio == history.studio and not damaged.can_undo()
 }

@@ -2,7 +2,7 @@
 import json
 import ./ledger { Terms }
 import ./pots { Form }
-import ./saves { read_save }
+import ./saves { studio_in }
 import ./studio { Equipment, studio_with, with_trust }
 import ./trust { Trust }
 import ./warnings { careless_studio }
@@ -97,7 +97,7 @@ fn play_and_audit(take start: Studio, choices: List<Choice>, seed: u32) {
     }
 
     // A game that was really played is never taken for a damaged one.
-    expect read_save(json.encode(studio)) == studio
+    expect studio_in(json.encode(studio)) == studio
   }
 
   expect owed.is_empty()
@@ -259,5 +259,5 @@ test "a steady player fills a kiln within half a year, though not in the first t
   }
 
   expect 9 < studio.week.number <= 26
-  expect read_save(json.encode(studio)) == studio
+  expect studio_in(json.encode(studio)) == studio
 }

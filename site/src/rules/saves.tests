@@ -4,12 +4,19 @@ import ./pots { Pot }
 import ./report { Report }
 import ./studio { with_trust }
 
+pub fn saved_text(history: History) -> Text { json.encode(Save.whole(history)) }
+
+// What the page would load from this text.
+pub fn history_in(text: Str) -> History? { read_save(text)?.history() }
+
+pub fn studio_in(text: Str) -> Studio? { history_in(text)?.studio }
+
 // The first version of the game saved this, after three firings and with its kiln packed for
 // another.
 const saved_in_week_4: [u8] = embed "saved_in_week_4.json"
 
 test "a game that the first version saved can still be read" {
-  studio = read_save(saved_in_week_4.utf8_lossy()) else panic("It was refused.")
+  studio = studio_in(saved_in_week_4.utf8_lossy()) else panic("It was refused.")
   expect studio.week.number == 4 and studio.cash() == -50 + 54 + 80 + 142
   without_trust =
     json.encode(studio).replace(`,"trust":{"levels":[]}`, "").replace(`,"trust_changes":[]`, "")
@@ -20,13 +27,19 @@ test "a game that the first version saved can still be read" {
 // has been paid for her three bowls.
 pub const saved_before_trust: [u8] = embed "saved_before_trust.json"
 
+test "a game from before trust has everyone at 5, whatever its last week did to them" {
+  studio = studio_in(saved_before_trust.utf8_lossy()) else panic("It was refused.")
+  expect Neighbor.all.all(neighbor => studio.trust.of(neighbor) == 5)
+  expect studio.cash() == 55 and studio.last_report?.trust_changes.size == 0
+}
+
 // The first version to keep Undo's steps saved this in week 1, after one move of each kind.
 pub const saved_with_steps: [u8] = embed "saved_with_steps.json"
 
-test "a game from before trust has everyone at 5, whatever its last week did to them" {
-  studio = read_save(saved_before_trust.utf8_lossy()) else panic("It was refused.")
-  expect Neighbor.all.all(neighbor => studio.trust.of(neighbor) == 5)
-  expect studio.cash() == 55 and studio.last_report?.trust_changes.size == 0
+test "a save with steps is written back just as it was, and its game alone has nothing to undo" {
+  history = history_in(saved_with_steps.utf8_lossy()) else panic("It was refused.")
+  expect saved_text(history).bytes == saved_with_steps.trim() and history.can_undo()
+  expect history_in(json.encode(Save.game_alone(history))) == History(history.studio)
 }
 
 test "a trust outside 0 to 10 is refused, even in the last report" {
@@ -37,7 +50,7 @@ test "a trust outside 0 to 10 is refused, even in the last report" {
   (field, was) = each((`["ines",`, 2), (`"from":`, 5), (`"to":`, 2))
   trust = each(-1, 0, 10, 11)
   expect saved.contains("{field}{was}")
-  expect (read_save(saved.replace("{field}{was}", "{field}{trust}")) is none) == (trust is -1 | 11)
+  expect (studio_in(saved.replace("{field}{was}", "{field}{trust}")) is none) == (trust is -1 | 11)
 }
 
 // Whether a new game that has taken in Tomo's mugs can be read, once its text has been changed.
@@ -46,7 +59,7 @@ fn is_read_with(before: Str, after: Str) -> Bool {
   studio.accept(:tomo, 4)
   saved = json.encode(studio)
   expect saved.contains(before)
-  read_save(saved.replace(before, after)) is not none
+  studio_in(saved.replace(before, after)) is not none
 }
 
 test is_read_with {
@@ -90,13 +103,13 @@ test "only a loyal neighbor's offer or piece can be due in two weeks, and none i
   var studio = with_trust(Studio(), [5, trust, 5, 5, 5, 5])
   if each(false, true) { studio.accept(:tomo, 4) }
   saved = json.encode(studio).replace(`"due":2`, "\"due\":{due}")
-  expect (read_save(saved) is not none) == (trust == 8 and due == 3)
+  expect (studio_in(saved) is not none) == (trust == 8 and due == 3)
 }
 
 test "a saved game isn't read if its books skip or repeat a week" {
   (before, after) = each((`"number":4`, `"number":3`), (`{"week":2,"pots"`, `{"week":1,"pots"`))
   expect saved_in_week_4.contains(before)
-  expect read_save(saved_in_week_4.utf8_lossy().replace(before, after)) is none
+  expect studio_in(saved_in_week_4.utf8_lossy().replace(before, after)) is none
 }
 
 test "nor if it shows a piece paid for twice, or both paid for and returned" {
@@ -107,8 +120,8 @@ test "nor if it shows a piece paid for twice, or both paid for and returned" {
     else panic("The report has no lines.")
   (before, after) =
     each((Text(line), "{line},{line}"), (`"outcome":"compensated"`, `"outcome":"returned"`))
-  expect read_save(json.encode(studio)) == studio
-  expect read_save(json.encode(studio).replace(before, after)) is none
+  expect studio_in(json.encode(studio)) == studio
+  expect studio_in(json.encode(studio).replace(before, after)) is none
 }
 
 // A copy of `saved` for each number in it, with just that number replaced.
@@ -126,7 +139,7 @@ fn with_each_number_as(saved: Str, number: Int) -> List<Text> {
 
 // A game that has something in each of its parts, including offers and a packed kiln.
 fn busy_game() -> Text {
-  var studio = json.decode<Studio>(saved_in_week_4)
+  var studio = studio_in(saved_in_week_4.utf8_lossy()) else panic("It was refused.")
   spot = studio.kiln.load[50].spot
   studio.take_out(50)
   studio.end_week(1)
@@ -138,14 +151,14 @@ fn busy_game() -> Text {
 
 test "a huge number is refused wherever it is" {
   for saved in with_each_number_as(busy_game(), each(Int.max_value(), Int.min_value())) {
-    expect read_save(saved) is none
+    expect studio_in(saved) is none
   }
 }
 
 test "whichever number has been changed, a game that's read can be played on" {
   moves: List<Move> = [:buy_clay, :buy_glaze(:honey), :throw(Pot { form: :mug, glaze: :honey })]
   for saved in with_each_number_as(busy_game(), each(-999_999_999, -1, 0, 999_999_999)) {
-    var studio = read_save(saved) else continue
+    var studio = studio_in(saved) else continue
     _ = studio.last_report?.totals().profit()
     _ = studio.books.map(totals => totals.profit())
     for move in moves
@@ -160,7 +173,7 @@ test "whichever number has been changed, a game that's read can be played on" {
 
 // A copy of `saved` for each line of its report, with just that line there this many times.
 fn with_each_line(saved: Str, times: Int) -> List<Text> {
-  report = json.decode<Studio>(saved).last_report else panic("No week has ended.")
+  report = studio_in(saved)?.last_report else panic("No week has ended.")
   List.filled_by(report.lines.size, at => {
     lines = report.lines[..at] + List.filled(times, report.lines[at]) + report.lines[at + 1..]
     saved.replace(json.encode(report), json.encode(Report { ..report, lines }))
@@ -172,7 +185,7 @@ test "whichever number or line has been changed, the ledger, books and report th
   damaged =
     with_each_number_as(game, each(0, 1, 777)) + with_each_line(game, 0) + with_each_line(game, 2)
   for saved in damaged {
-    studio = read_save(saved) else continue
+    studio = studio_in(saved) else continue
     report = studio.last_report else panic("The report has gone.")
     expect studio.books.sum(week => week.rent + week.compensation) == studio.ledger.balance()
     (shown, booked) = (report.totals(), studio.books[studio.books.size - 1])
