@@ -1,5 +1,7 @@
-// The game, with the steps that led to it from the start of its week. They're saved as one value,
-// so no tab can have the steps of one week or game beside another.
+// Undo and Redo. A history is the game, with the steps that led to it from the start of its week.
+// They're one value, so no tab can have the steps of one week or game beside another.
+part history_proof
+
 import ./kiln { Kiln }
 import ./moves { Move, make_move, make_move_as_seen }
 import ./studio { Studio }
@@ -144,49 +146,4 @@ fn after_step(take studio: Studio, step: Step) -> Studio {
   }
 
   studio
-}
-
-// Whether this is the same week of the same game, with all that was settled before it.
-spec fn History.is_in_week_of(self, other: History) -> Bool {
-  @restarts == other.restarts and is_same_week(@studio, other.studio)
-}
-
-spec fn is_same_week(a: Studio, b: Studio) -> Bool {
-  a.week.number == b.week.number and identical(a.books, b.books) and identical(a.trust, b.trust)
-}
-
-// The game that `replay` gives, as a recursion, which proofs go through a step at a time.
-spec fn replayed(start: Studio, steps: [Step]) -> Studio? {
-  claim if result is some(reached) { is_same_week(reached, start) }
-
-  last = steps.last() else return start
-  stepped(try replayed(start, steps[..steps.size - 1]), last)
-}
-
-// Claims make their calls through these four. To a proof, each is none if its call panics.
-fn stepped(studio: Studio, step: Step) -> Studio? { after_step(studio, step) }
-
-fn outcome(studio: Studio, seen: Studio, move: Move) -> (Bool, Studio)? {
-  var after = copy studio
-  is_made = make_move_as_seen(edit after, seen, move)
-  (is_made, after)
-}
-
-fn after_undo(history: History) -> History? {
-  var after = copy history
-  after.undo()
-  after
-}
-
-fn after_redo(history: History) -> History? {
-  var after = copy history
-  after.redo()
-  after
-}
-
-pub proof fn redo_takes_back_undo(history: History) {
-  require history.is_sound() and history.can_undo()
-  claim if after_undo(history) is some(undone) and after_redo(undone) is some(redone) {
-    identical(redone, history)
-  }
 }
