@@ -4,7 +4,7 @@ import ./ledger { Neighbor, Outcome }
 import ./report { Line, times_listed }
 import ./studio { Studio }
 import ./trust { Reason, change_for, changes_apply_once }
-import ./warnings { week_ended }
+import ./week_end_proof { week_ended }
 
 // Whether this was a piece of the neighbor's when the week ended, and was left with this outcome.
 spec fn ended_as(

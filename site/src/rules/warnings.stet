@@ -4,6 +4,7 @@ import ./ledger { Neighbor }
 import ./outlook { Outlook, Safety }
 import ./pots { Pot }
 import ./studio { Studio }
+import ./week_end_proof { week_ended }
 
 // A piece is `left_out` if it's due this week, and is still on the bench.
 pub type Trouble = spoiled | left_out | at_risk
@@ -110,13 +111,6 @@ pub fn Harm.new(before: Studio, after: Studio) -> Harm {
       and Int(now) > Int(was)
   )
   Harm { pots: harmed.size, neighbors: harmed.count(id => before.ledger.loans.has(id)) }
-}
-
-// A claim can't edit a value, so it ends a week through this.
-pub fn week_ended(studio: Studio, seed: Int) -> Studio {
-  var after = copy studio
-  after.end_week(seed)
-  after
 }
 
 // The compensation that was paid for this piece between two states of the game.
