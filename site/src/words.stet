@@ -29,12 +29,11 @@ pub fn centimeters(millimeters: Int) -> Text { "{millimeters / 10} cm" }
 // Such as "1290°, too hot: a second".
 pub fn outlook_text(pot: Pot, outlook: Outlook) -> Text {
   (heat, grade) = (outlook.heat, outlook.grade)
-  if outlook.is_at_risk {
-    return "{heat}°: {grade.name}, but the fire may drift enough to spoil it"
+  match outlook.safety {
+    :safe => "{heat}°: {grade.name}"
+    :at_risk => "{heat}°: {grade.name}, but the fire may drift enough to spoil it"
+    :spoiled => "{heat}°, too {if heat > pot.glaze.ideal { "hot" } else { "cool" }}: a {grade.name}"
   }
-
-  if grade.is_good() { return "{heat}°: {grade.name}" }
-  "{heat}°, too {if heat > pot.glaze.ideal { "hot" } else { "cool" }}: a {grade.name}"
 }
 
 expect [0, 1250, -35].map(dollars) == ["$0", "$1,250", "−$35"]

@@ -209,7 +209,7 @@ fn safe_spot(studio: Studio, id: Int, pot: Pot, shelf: Int) -> Spot? {
   for y in radius..=map.depth - radius by grid {
     for x in radius..=map.width - radius by grid {
       outlook = Outlook(pot.glaze, map.at(x, y), studio.burner)
-      if outlook.is_at_risk or not outlook.grade.is_good() { continue }
+      if outlook.safety != :safe { continue }
       spot = Spot { shelf, x, y }
       if not studio.kiln.is_clear(id, Placed { form: pot.form, spot }) { continue }
       if outlook.grade == :prize { return spot }

@@ -32,7 +32,7 @@ pub fn safety_of(studio: Studio, id: Int) -> Safety? {
 
   (pot, placed) = (try studio.pots.get(id), try studio.kiln.load.get(id))
   heat = forecast(studio.kiln, studio.burner, studio.week.draft, placed.spot)
-  Outlook(pot.glaze, heat, studio.burner).safety()
+  Outlook(pot.glaze, heat, studio.burner).safety
 }
 
 fn concern_for(studio: Studio, id: Int) -> Concern? {

@@ -33,7 +33,7 @@ pub view Footprint(pot: Pot, owner: Neighbor?, outlook: Outlook?) {
     <circle class="mouth" r={mouth}/>
     if outlook is some(seen) {
       <text class="verdict {seen.grade.name}" y="1">
-        "{seen.grade.label}{if seen.is_at_risk { "?" } else { "" }}"
+        "{seen.grade.label}{if seen.safety == :at_risk { "?" } else { "" }}"
       </text>
       <text class="heat" y="19">"{seen.heat}°"</text>
     }

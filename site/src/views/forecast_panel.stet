@@ -76,7 +76,7 @@ view Tally() {
         </li>
       }
     }
-    at_risk = @outlooks.count(outlook => outlook.is_at_risk)
+    at_risk = @outlooks.count(outlook => outlook.safety == :at_risk)
     if at_risk > 0 { <li class="badge warning">"{at_risk} at risk"</li> }
   </ul>
 }
