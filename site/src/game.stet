@@ -1,5 +1,6 @@
 // The game in progress, which is saved after every move and shared by every tab.
 import storage
+import ./rules/apprentice { Leftovers }
 import ./rules/equipment { Upgrade }
 import ./rules/history { History }
 import ./rules/moves { Move }
@@ -29,6 +30,12 @@ pub fn buy(upgrade: Upgrade) -> Harm {
   before = copy @studio
   play(:upgrade(upgrade))
   Harm(before, @studio)
+}
+
+// Returns none if another tab has changed the game, since the apprentice then packs nothing.
+pub fn ask_apprentice() -> Leftovers? {
+  begun = copy @studio.kiln
+  if play(:pack_the_rest) { Leftovers(begun, @studio) } else { none }
 }
 
 // Whether no other tab has changed the game, even while this one was asleep.

@@ -1,5 +1,6 @@
 // The apprentice packs what's left on the bench. They start with the pieces that are due, then fill
 // one shelf at a time, and leave out any pot that they can't stand somewhere safe.
+import ./bench { on_bench }
 import ./heat { HeatMap, forecast }
 import ./kiln { Kiln, Placed, Spot, ignores_shelves_above, lifts_only_shelves_above }
 import ./outlook { Outlook }
@@ -70,6 +71,19 @@ pub fn pack_the_rest(edit studio: Studio) {
 
       if not studio.kiln.load.has(id) { turned_away.add(pot) }
     }
+  }
+}
+
+// How many pots the apprentice left on the bench, and how many of those are due. `needs_lifting` is
+// whether any is too tall to go beneath the pots that were packed before they were asked.
+pub data Leftovers { pots: Int, due: Int, needs_lifting: Bool }
+
+pub fn Leftovers.new(begun: Kiln, after: Studio) -> Leftovers {
+  left = on_bench(after)
+  Leftovers {
+    pots: left.size,
+    due: left.count((id, _) => after.is_due(id)),
+    needs_lifting: left.any((_, pot) => is_too_tall_to_go_under(begun, pot)),
   }
 }
 
@@ -170,15 +184,16 @@ fn pack_one(edit studio: Studio, id: Int, pot: Pot, shelf: Int) {
 // The neighbors' pieces go first, since they cost money if they're left out, and then tall pots. A
 // due piece that's had no place so far leads them, as a shelf that's been lifted may suit it.
 fn waiting(studio: Studio) -> List<(Int, Pot)> {
-  bench = studio.pots.filter((id, _) => not studio.kiln.load.has(id)).into_list()
-  bench.sorted_by(
-    ((id, pot)) => (
-      not studio.is_due(id),
-      not studio.ledger.loans.has(id),
-      -pot.form.height,
-      -pot.glaze.ideal,
+  on_bench(studio)
+    .into_list()
+    .sorted_by(
+      ((id, pot)) => (
+        not studio.is_due(id),
+        not studio.ledger.loans.has(id),
+        -pot.form.height,
+        -pot.glaze.ideal,
+      )
     )
-  )
 }
 
 // Raising a shelf's headroom would move the pots above it into cooler air, and might spoil them.
@@ -187,7 +202,7 @@ fn would_lift_pots(kiln: Kiln, shelf: Int, pot: Pot) -> Bool {
 }
 
 // Whether the pot is too tall for some shelf that's beneath a pot in this kiln.
-pub fn is_too_tall_to_go_under(kiln: Kiln, pot: Pot) -> Bool {
+fn is_too_tall_to_go_under(kiln: Kiln, pot: Pot) -> Bool {
   for shelf in 0..kiln.shelving.count {
     if would_lift_pots(kiln, shelf, pot) { return true }
   }

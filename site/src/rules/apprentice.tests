@@ -152,3 +152,12 @@ test "over many loads, putting the due pieces first costs less than one pot in f
 
   expect 50 * packed > 49 * yardstick
 }
+
+test "the leftovers count the bench and its due pieces, and say if a packed pot is in the way" {
+  var studio = Studio()
+  studio.accept(:ines, 3)
+  studio.accept(:tomo, 4)
+  (shelf, needs_lifting) = each((0, false), (1, true))
+  studio.place(7, Spot { shelf, x: 220, y: 75 })
+  expect Leftovers(studio.kiln, studio) == Leftovers { pots: 12, due: 2, needs_lifting }
+}

@@ -1,4 +1,4 @@
-// The pots that are waiting outside the kiln, gathered into piles of identical ones.
+// The pots that are waiting outside the kiln, and the piles that identical ones make.
 import ./ledger { Terms }
 import ./pots { Pot }
 import ./studio { Studio }
@@ -6,16 +6,21 @@ import ./studio { Studio }
 // `terms` is none for the studio's own pots.
 pub data Pile { pot: Pot, terms: Terms?, ids: List<Int> }
 
-pub fn piles(studio: Studio) -> List<Pile> { gather(studio, id => not studio.kiln.load.has(id)) }
+pub fn on_bench(studio: Studio) -> Map<Int, Pot> {
+  studio.pots.filter((id, _) => not studio.kiln.load.has(id))
+}
+
+pub fn piles(studio: Studio) -> List<Pile> { gather(studio, on_bench(studio)) }
 
 // The neighbors' pieces that the studio holds, whether or not they've been packed.
-pub fn promises(studio: Studio) -> List<Pile> { gather(studio, id => studio.ledger.loans.has(id)) }
+pub fn promises(studio: Studio) -> List<Pile> {
+  gather(studio, studio.pots.filter((id, _) => studio.ledger.loans.has(id)))
+}
 
 // The neighbors' piles come first, and each group runs from the hottest glaze, as a shelf does.
-fn gather(studio: Studio, is_wanted: fn(Int) -> Bool) -> List<Pile> {
+fn gather(studio: Studio, pots: Map<Int, Pot>) -> List<Pile> {
   var groups = Map<(Pot, Terms?), List<Int>>()
-  for id, pot in studio.pots {
-    if not is_wanted(id) { continue }
+  for id, pot in pots {
     groups.get_or_insert((pot, studio.ledger.terms(id)), []).push(id)
   }
 

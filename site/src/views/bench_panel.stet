@@ -2,7 +2,7 @@ import widgets/toasts
 import ../game
 import ../hand
 import ../keys
-import ../rules/apprentice { is_too_tall_to_go_under }
+import ../rules/apprentice { Leftovers }
 import ../rules/bench { Pile, piles }
 import ../words { due_text, pot_title }
 import ./pot_drag
@@ -10,22 +10,22 @@ import ./pottery { Portrait }
 
 fn ask_apprentice() {
   hand.let_go()
-  begun = copy game.studio.kiln
-  if not game.play(:pack_the_rest) { return }
-  left = game.studio.pots.keys().filter(id => not game.studio.kiln.load.has(id))
-  if left.is_empty() { return }
-  var message = "Your apprentice found no safe place for {left.size.with_noun("pot", "pots")}."
-  due = left.count(id => game.studio.is_due(id))
-  if due > 0 {
-    message += " That leaves out {due.with_noun("piece that’s", "pieces that are")} due this week."
+  if game.ask_apprentice() is some(left) and left.pots > 0 { toasts.show(leftovers_text(left)) }
+}
+
+fn leftovers_text(left: Leftovers) -> Text {
+  var message = "Your apprentice found no safe place for {left.pots.with_noun("pot", "pots")}."
+  if left.due > 0 {
+    pieces = left.due.with_noun("piece that’s", "pieces that are")
+    message += " That leaves out {pieces} due this week."
   }
 
-  if left.any(id => is_too_tall_to_go_under(begun, game.studio.pots[id])) {
+  if left.needs_lifting {
     message += " They won’t lift pots that were already packed."
     message += " Unpack the upper shelves, and ask again."
   }
 
-  toasts.show(message)
+  message
 }
 
 pub view BenchPanel() {

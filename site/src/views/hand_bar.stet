@@ -2,6 +2,7 @@
 import ../game
 import ../hand
 import ../keys
+import ../rules/bench { on_bench }
 import ../rules/kiln { Misfit }
 import ../rules/packing { Landing }
 import ../rules/pots { Pot }
@@ -44,7 +45,6 @@ pub view HandBar() {
 // The most useful thing to say while the player's hands are empty.
 fn next_step() -> Text {
   studio = game.studio
-  (packed, waiting) = (studio.kiln.load.size, studio.pots.size - studio.kiln.load.size)
   if studio.pots.is_empty() and studio.cash() < bag_price {
     if studio.week.offers.is_empty() { return "Money is short. Let a week pass on odd jobs." }
     return "Money is short. Fire the neighbors’ pots for rent, or let a week pass on odd jobs."
@@ -54,11 +54,11 @@ fn next_step() -> Text {
     return "The wind has moved the hot spot. Throw pots to suit this week’s heat."
   }
 
-  if packed == 0 {
+  if studio.kiln.load.is_empty() {
     return "Pick a pot from the bench, and stand it where the heat suits its glaze."
   }
 
-  if waiting > 0 {
+  if not on_bench(studio).is_empty() {
     return "The tallest pot sets a shelf’s height, so keep tall pots together."
   }
 
