@@ -1,7 +1,18 @@
 // What each move does to the studio: buying, throwing, taking an offer and packing.
 part of studio
 
-pub type Refusal = too_dear | no_time | no_clay | no_glaze | gone
+// Why a move fails, unless it's for a `Lack` or the kiln's `Misfit`.
+pub type Refusal =
+  | too_dear
+  | not_next_upgrade
+  | no_offer
+  | count_out_of_range
+  | no_such_pot
+  | same_pot
+  | other_not_packed
+
+// Why a pot can't be thrown.
+pub type Lack = no_time | no_clay | no_glaze
 
 fn Studio.pay(edit self, price: Int) {
   claim succeeds == (old @cash() >= price)
@@ -41,7 +52,7 @@ pub fn Studio.upgrade(edit self, upgrade: Upgrade) {
   // No upgrade moves a pot, or sends one back to the bench.
   claim every id: Int { @kiln.load.get(id) == (old @kiln).load.get(id) }
 
-  if not @upgrades().has(upgrade) { fail Refusal.gone }
+  if not @upgrades().has(upgrade) { fail Refusal.not_next_upgrade }
   @pay(upgrade.price())
   match upgrade {
     :shelving(shelving) => @kiln.refit(@kiln.chamber, shelving)
@@ -55,7 +66,7 @@ pub fn Studio.upgrade(edit self, upgrade: Upgrade) {
 }
 
 // What the studio lacks to make this pot, if anything.
-pub fn Studio.lack_for(self, pot: Pot) -> Refusal? {
+pub fn Studio.lack_for(self, pot: Pot) -> Lack? {
   if @hours_left() < pot.form.hours { return :no_time }
   if @clay < pot.form.clay { return :no_clay }
   if @coats_of(pot.glaze) < 1 { return :no_glaze }
@@ -124,9 +135,9 @@ pub fn Studio.accept(edit self, owner: Neighbor, count: Int) {
     }
   }
 
-  at = @week.offers.find_where(offer => offer.terms.owner == owner) else fail Refusal.gone
+  at = @week.offers.find_where(offer => offer.terms.owner == owner) else fail Refusal.no_offer
   offer = copy @week.offers[at]
-  if not (1 <= count <= offer.count) { fail Refusal.gone }
+  if not (1 <= count <= offer.count) { fail Refusal.count_out_of_range }
   if count == offer.count { _ = @week.offers.remove(at) } else { @week.offers[at].count -= count }
   for taken in 0..count {
     invariant @pots.size == before.pots.size + taken
@@ -142,7 +153,7 @@ pub fn Studio.accept(edit self, owner: Neighbor, count: Int) {
 }
 
 pub fn Studio.place(edit self, id: Int, spot: Spot) {
-  pot = @pots.get(id) else fail Refusal.gone
+  pot = @pots.get(id) else fail Refusal.no_such_pot
   @kiln.place(id, Placed { form: pot.form, spot })
 }
 
@@ -159,8 +170,9 @@ pub fn Studio.swap(edit self, id: Int, other: Int) {
   claim if fails { identical(self, old self) } else { @kiln.is_swap_of(old @kiln, id, other) }
   claim @is_repacking_of(old self)
 
-  pot = @pots.get(id) else fail Refusal.gone
-  if id == other or not @kiln.load.has(other) { fail Refusal.gone }
+  pot = @pots.get(id) else fail Refusal.no_such_pot
+  if id == other { fail Refusal.same_pot }
+  if not @kiln.load.has(other) { fail Refusal.other_not_packed }
   @kiln.swap(id, pot.form, other)
 }
 

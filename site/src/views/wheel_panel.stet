@@ -1,7 +1,7 @@
 // Where the player buys clay and glazes, and makes stock.
 import ../game
 import ../rules/pots { Form, Glaze, Pot }
-import ../rules/studio { Refusal, bag_price, bag_weight, coats_in_jar }
+import ../rules/studio { Lack, bag_price, bag_weight, coats_in_jar }
 import ../rules/week { craze_bonus }
 import ../words { centimeters, dollars }
 import ./pottery { Portrait }
@@ -111,10 +111,10 @@ view ThrowButton() {
   </p>
 }
 
-fn remedy(lack: Refusal) -> Text {
+fn remedy(lack: Lack) -> Text {
   match lack {
     :no_clay => "Buy more clay first."
     :no_glaze => "Buy some {@chosen.glaze.name} first."
-    else => "There isn’t time for it this week."
+    :no_time => "There isn’t time for it this week."
   }
 }
