@@ -1,7 +1,7 @@
 // Playing by keyboard.
 import widgets/shortcuts { Command, Listener }
-import ./game
 import ./hand
+import ./shelf_focus
 
 pub type Action =
   | nudge(x: Int, y: Int)
@@ -46,33 +46,10 @@ pub fn press(event: KeyEvent, commands: [Command<Action>]) {
     :nudge(x, y) => hand.nudge(x, y)
     :set_down => hand.set_down()
     :climb(shelves) => hand.show_shelf(hand.shelf + shelves)
-    :swap => toggle_swap()
+    :swap => shelf_focus.toggle_swap()
     :let_go => hand.let_go()
     :to_bench => hand.put_on_bench()
     :undo => hand.undo()
     :redo => hand.redo()
   }
-}
-
-// Picks a pot up and holds it over the shelf, ready for the arrow keys.
-pub fn pick_up(id: Int) {
-  hand.pick_up(id)
-  hand.nudge(0, 0)
-  Window.focus("shelf")
-}
-
-// From the shelf, Tab leads to the pots that can be chosen.
-pub fn toggle_swap() {
-  if not hand.can_swap { return }
-  hand.toggle_swap()
-  Window.focus("shelf")
-}
-
-// Picks up a packed pot, unless the player is choosing one to swap with.
-pub fn choose(id: Int) {
-  if not hand.is_choosing { return pick_up(id) }
-  hand.swap_with(id)
-
-  // The pot that had the focus has moved, perhaps out of sight.
-  if not hand.is_choosing { Window.focus("shelf") }
 }

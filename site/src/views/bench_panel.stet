@@ -1,9 +1,9 @@
 import widgets/toasts
 import ../game
 import ../hand
-import ../keys
 import ../rules/apprentice { Leftovers }
 import ../rules/bench { Pile, piles }
+import ../shelf_focus
 import ../words { due_text, pot_title }
 import ./pot_drag
 import ./pottery { Portrait }
@@ -74,7 +74,7 @@ view PileButton(pile: Pile) {
     on.click={
       if @is_held { return hand.let_go() }
       is_by_key = event.click_count == 0
-      if is_by_key { keys.pick_up(pile.ids[0]) } else { hand.pick_up(pile.ids[0]) }
+      if is_by_key { shelf_focus.pick_up(pile.ids[0]) } else { hand.pick_up(pile.ids[0]) }
     }
   >
     <span class="stand">

@@ -1,12 +1,12 @@
 // The line under the shelf, which says what would become of the pot in hand, or what to do next.
 import ../game
 import ../hand
-import ../keys
 import ../rules/bench { on_bench }
 import ../rules/kiln { Misfit }
 import ../rules/packing { Landing }
 import ../rules/pots { Pot }
 import ../rules/studio { bag_price }
+import ../shelf_focus
 import ../words { outlook_text, pot_title }
 
 pub view HandBar() {
@@ -32,7 +32,7 @@ pub view HandBar() {
           class="small"
           aria-pressed={hand.is_choosing}
           disabled={not hand.can_swap}
-          on.click={keys.toggle_swap()}
+          on.click={shelf_focus.toggle_swap()}
         >
           "Swap"
         </button>

@@ -4,6 +4,7 @@ import ../hand
 import ../keys
 import ../rules/heat { HeatMap }
 import ../rules/kiln { Spot }
+import ../shelf_focus
 import ../words { outlook_text, pot_title }
 import ./fire_art { Flame, GlazeBand, HeatBands }
 import ./footprint { Footprint }
@@ -73,14 +74,14 @@ view StandingPot(id: Int, spot: Spot) {
     role="button"
     tabindex="0"
     aria-label="{pot_title(pot, terms)} at {outlook_text(pot, outlook)}"
-    on.keydown.enter={keys.choose(id)}
-    on.keydown.space.prevent={keys.choose(id)}
+    on.keydown.enter={shelf_focus.choose(id)}
+    on.keydown.space.prevent={shelf_focus.choose(id)}
     on.pointerdown={if not hand.is_choosing { pot_drag.press(id, event) }}
     on.click={
       // Unless it's to be swapped, a pot in hand is set down beside this one by the shelf's click.
       if hand.pot is not none and not hand.is_choosing { return }
       event.stop_propagation()
-      keys.choose(id)
+      shelf_focus.choose(id)
     }
   >
     <Footprint pot={pot} owner={terms?.owner} outlook={outlook}/>
