@@ -1,7 +1,8 @@
 // What profits can buy. Each table runs from what a studio starts with to the best that there is.
 
 // A shelf is `width` by `depth`, and `height` is the room for the whole stack of them. `wood` is
-// what one firing costs, and `fame` multiplies the neighbors who call and the buyers who come.
+// what one firing costs. `fame` adds to the friendly neighbors who call, and multiplies the buyers
+// who come and the pieces in an offer.
 pub table Chamber | label: Str | price: Int | width: Int | depth: Int | height: Int | wood: Int
     | fame: Int {
   backyard | "Backyard kiln"   | 0    | 440 | 300 | 500 | 150 | 1

@@ -138,7 +138,7 @@ pub proof fn no_point_is_shared(kiln: Kiln, i: Int, a: Placed, j: Int, b: Placed
   }
 }
 
-// If (ux, uy) is shorter than r, and (vx, by) than s, then their difference is shorter than r + s.
+// If (ux, uy) is shorter than r, and (vx, vy) than s, then their difference is shorter than r + s.
 proof fn triangle(ux: Int, uy: Int, r: Int, vx: Int, vy: Int, s: Int) {
   require r > 0 and s > 0 and ux * ux + uy * uy < r * r and vx * vx + vy * vy < s * s
 

@@ -32,6 +32,7 @@ pub fn Terms.has_prices(self) -> Bool { @fee > 0 and @compensation > 0 }
 pub fn Terms.is_due_soon(self, week: Int, trust: Trusts) -> Bool {
   claim result == (week <= @due <= week + if trust.of(@owner) >= 8 { 2 } else { 1 })
 
+  // Studio's claims call this on whatever numbers a save has, so it mustn't overflow for any Int.
   0 <= i128(@due) - week <= 1 + extra_weeks(trust.of(@owner))
 }
 
