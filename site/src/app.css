@@ -23,3 +23,6 @@ main > div { display: grid; grid-template-columns: minmax(0, 1fr); gap: 0.75rem 
 }
 
 .alert { margin-bottom: 0.75rem }
+
+/* On a phone, a toast would cover the buttons of the question before a firing. */
+.hushed :global(.toast:not([data-kind="error"])) { display: none }

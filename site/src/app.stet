@@ -41,7 +41,7 @@ view Page() {
     </main>
     <Opening/>
     <dialog.ConfirmDialog/>
-    <toasts.ToastList/>
+    <toasts.ToastList class.hushed={forecast_panel.is_asking}/>
     <tooltips.Tooltips/>
   </div>
 }

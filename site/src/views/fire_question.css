@@ -2,9 +2,6 @@
 .question[open] { display: flex; flex-direction: column; gap: 0.75rem; width: 28rem; max-width: 94vw; max-height: 94dvh }
 .question > :is(h2, ul, dl, footer) { margin: 0 }
 
-/* On a phone, a toast would cover the buttons. */
-:global(:root:has(.question) .toast:not([data-kind="error"])) { display: none }
-
 /* A shadow shows that there's more below, until the end of the list covers it. */
 ul {
   overflow-y: auto;

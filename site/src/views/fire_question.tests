@@ -71,6 +71,16 @@ test "a yes doesn't cover a piece that another tab took in while the question wa
   expect question(tab).has("Owed if the forecast holds $265")
 }
 
+test "a toast hides while the question is open, and comes back when it closes" {
+  largest = Equipment { chamber: :hill, shelving: :carbide, burner: :hearth, crew: :apprentice }
+  tab = open_with(careless_studio(largest, 1))
+  tab.click("Apprentice, pack these")
+  tab.press_in(css("#forecast .primary"), "enter")
+  expect tab.is_visible("Keep packing") and not tab.is_visible(css(".toast"))
+  tab.press("escape")
+  expect tab.is_visible(css(".toast"))
+}
+
 test "on a phone, a long list scrolls and leaves the sums and the buttons in reach" {
   (width, height) = each((320, 568), (740, 360))
   largest = Equipment { chamber: :hill, shelving: :carbide, burner: :hearth, crew: :apprentice }

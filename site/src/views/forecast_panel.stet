@@ -16,6 +16,8 @@ live totals = game.forecast.totals()
 // The game that the open question describes. A yes ends that week, and no other.
 var asked_about: Studio? = none
 
+pub live is_asking = @asked_about is not none
+
 fn ask_or_end_week() {
   hand.let_go()
   seen = copy game.studio
