@@ -5,8 +5,7 @@ import ./rules/equipment { Chamber, Shelving }
 import ./rules/heat { forecast }
 import ./rules/kiln { Spot }
 import ./rules/moves { Move, make_move }
-import ./rules/studio { Equipment, Studio }
-import ./rules/warnings { careless_studio }
+import ./rules/studio { Equipment, Studio, careless_studio }
 
 with test_tabs
 

@@ -1,10 +1,9 @@
 import json
 import test_tabs { BrowserTab, css, open_tab }
-import ./player {
-  advice, go_to, open_with, open_with_cash, pack, pile, shelves, show_shelf, studio_with_cash,
-}
+import ./player { advice, go_to, open_with, open_with_cash, pack, pile, shelves, show_shelf }
 import ./rules/kiln { Spot }
 import ./rules/saves { history_in, saved_text }
+import ./rules/studio { studio_with_cash }
 
 with test_tabs
 

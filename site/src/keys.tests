@@ -1,6 +1,7 @@
 import test_tabs { css, open_tab }
-import ./player { go_to, open_with, pile, shelves, studio_with_cash }
+import ./player { go_to, open_with, pile, shelves }
 import ./rules/pots { Form, Pot }
+import ./rules/studio { studio_with_cash }
 
 with test_tabs
 

@@ -2,8 +2,7 @@
 import json
 import test_tabs { BoundingBox, BrowserTab, css, open_blank_tab }
 import ./player { go_to }
-import ./rules/studio { Studio }
-import ./views/opening { hill_kiln_with }
+import ./rules/studio { Studio, hill_kiln_with }
 
 with test_tabs
 

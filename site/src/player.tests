@@ -1,11 +1,7 @@
 // The steps that the page tests share.
 import json
 import test_tabs { BrowserTab, css, open_blank_tab }
-import ./rules/studio { Studio }
-
-pub fn studio_with_cash(cash: Int) -> Studio {
-  json.decode<Studio>(json.encode(Studio()).replace(`"own_money":120`, "\"own_money\":{cash}"))
-}
+import ./rules/studio { Studio, studio_with_cash }
 
 pub fn open_saved(text: Str) -> BrowserTab {
   tab = open_blank_tab()

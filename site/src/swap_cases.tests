@@ -6,8 +6,7 @@ import ./player {
 }
 import ./rules/kiln { Spot }
 import ./rules/pots { Form, Pot }
-import ./rules/studio { Studio }
-import ./views/opening { hill_kiln_with }
+import ./rules/studio { Studio, hill_kiln_with }
 
 with test_tabs
 

@@ -3,7 +3,7 @@ import random
 import test_tabs { BrowserTab, css, open_tab, role }
 import ./player { go_to, let_week_pass, open_saved, open_with, pack, pile, saved_game, shelves }
 import ./rules/saves { saved_with_steps }
-import ./rules/studio { Equipment, Studio, studio_with }
+import ./rules/studio { Equipment, Studio, first_equipment, studio_with, take_every_offer }
 
 with test_tabs
 
@@ -73,7 +73,7 @@ fn late_studio() -> Studio {
   best = Equipment { chamber: :hill, shelving: :carbide, burner: :blower, crew: :thrower }
   var studio = studio_with(best, 900_000)
   for seed in 0..30 {
-    for offer in copy studio.week.offers { studio.accept(offer.terms.owner, offer.count) }
+    take_every_offer(edit studio)
     studio.end_week(seed)
   }
 
@@ -179,7 +179,7 @@ fn act_out(tab: BrowserTab, act: Act) {
 test "whoever moves or reloads, Undo and Redo go through just this week's games, in order" {
   set_time_limit(300s)
   var rng = random.new(each(0..4))
-  hired = Equipment { chamber: :backyard, shelving: :fireclay, burner: :hearth, crew: :apprentice }
+  hired = Equipment { ..first_equipment, crew: :apprentice }
   tabs = [open_with(studio_with(hired, 120)), open_tab("/")]
   var earlier = List<Studio>(), later = List<Studio>()
   acts = Act.all[..] + [Act.undo, :undo, :undo, :redo, :redo]

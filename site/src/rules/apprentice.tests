@@ -1,7 +1,7 @@
 import random
 import ./equipment { Burner, Chamber, Shelving }
 import ./pots { Form, Glaze }
-import ./studio { Equipment, studio_with, with_only }
+import ./studio { Equipment, busy_studio, take_every_offer, with_only }
 
 test "the apprentice finds good heat for the first six mugs" {
   var studio = Studio()
@@ -13,25 +13,10 @@ test "the apprentice finds good heat for the first six mugs" {
 test "in any week, nothing that the apprentice packs is spoiled" (seed: Int) {
   var studio = Studio()
   studio.end_week(seed)
-  for offer in copy studio.week.offers { studio.accept(offer.terms.owner, offer.count) }
+  take_every_offer(edit studio)
   pack_the_rest(edit studio)
   studio.end_week(seed)
   expect studio.books[1].good_pots == studio.books[1].pots > 0
-}
-
-// A studio in its second week, which has taken every offer and thrown what it can of `pots`.
-pub fn busy_studio(equipment: Equipment, pots: [Pot], seed: Int) -> Studio {
-  var studio = studio_with(equipment, 9000)
-  studio.end_week(seed)
-  for offer in copy studio.week.offers { studio.accept(offer.terms.owner, offer.count) }
-  for pot in pots {
-    if studio.hours_left() < pot.form.hours { break }
-    studio.buy_clay()
-    studio.buy_glaze(pot.glaze)
-    studio.throw(pot)
-  }
-
-  studio
 }
 
 test "nor with any kiln, shelves and burner, however far the fire drifts" {

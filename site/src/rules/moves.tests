@@ -3,9 +3,8 @@ import json
 import ./ledger { Terms }
 import ./pots { Form }
 import ./saves { studio_in }
-import ./studio { Equipment, studio_with, with_trust }
+import ./studio { Equipment, careless_studio, studio_with, studio_with_cash, with_trust }
 import ./trust { Trust }
-import ./warnings { careless_studio }
 import ./week { Offer }
 
 pub type Small = Int where 0 <= it <= 20
@@ -133,8 +132,7 @@ test "and when every upgrade is bought with the neighbors' pieces in the kiln" (
     choices += [Choice.stand(0, 1, 9, 9), :ask_apprentice, :upgrade(0), :end_week]
   }
 
-  first = Equipment { chamber: :backyard, shelving: :fireclay, burner: :hearth, crew: :alone }
-  play_and_audit(studio_with(first, 90_000), choices, seed)
+  play_and_audit(studio_with_cash(90_000), choices, seed)
 }
 
 test "nobody packs for a potter who works alone" {

@@ -1,5 +1,4 @@
 import ./kiln { Spot }
-import ./ledger { Terms }
 import ./pots { Glaze }
 
 const market = Market { craze: :cobalt, wanted: :bowl, fame: 1 }

@@ -62,7 +62,7 @@ test "at least one piece has to be taken, and no more than are left" {
 }
 
 test "upgrades come in order, and each is bought once" {
-  var studio = Studio { ..Studio(), own_money: 5000 }
+  var studio = studio_with_cash(5000)
   expect studio.upgrade(:chamber(:hill)) fails Refusal.not_next_upgrade
   studio.upgrade(:chamber(:arch))
   expect studio.upgrade(:chamber(:arch)) fails Refusal.not_next_upgrade

@@ -1,32 +1,7 @@
 import json
-import random
-import ./apprentice { busy_studio }
 import ./kiln { Spot }
 import ./report { Line }
-import ./studio { Equipment, with_trust }
-import ./trust { Trust }
-
-// A studio that has taken two weeks' offers, and has tried each pot in one place at random.
-pub fn careless_studio(equipment: Equipment, seed: Int) -> Studio {
-  var rng = random.new(seed), studio = busy_studio(equipment, [], seed)
-
-  // Those who are about to be let down start out loyal, so that they still call in the next week.
-  let_down = Warning(studio).counts.keys().map(concern => concern.owner)
-  studio = with_trust(studio, Neighbor.all.map(it => Trust(if let_down.has(it) { 8 } else { 5 })))
-  studio.end_week(rng.below(1_000_000))
-  for offer in copy studio.week.offers { studio.accept(offer.terms.owner, offer.count) }
-  for id in studio.pots.keys() {
-    spot = Spot {
-      shelf: rng.below(equipment.shelving.count),
-      x: rng.between(55, equipment.chamber.width - 55),
-      y: rng.between(55, equipment.chamber.depth - 55),
-    }
-
-    studio.place(id, spot) catch _ { continue }
-  }
-
-  studio
-}
+import ./studio { Equipment, careless_studio, with_luck }
 
 fn compensated_at(studio: Studio, drift: Int) -> List<Line> {
   studio.report_at(drift).lines.filter(line => line.fate is :compensated(_))
@@ -69,9 +44,7 @@ test "a warning is the same whichever way the fire will really drift" (
 ) {
   studio = careless_studio(equipment, seed)
   luck = each(-100, 100)
-  other = json.decode<Studio>(
-    json.encode(studio).replace("\"luck\":{studio.week.draft.luck}", "\"luck\":{luck}")
-  )
+  other = with_luck(studio, luck)
   expect other.week.draft.luck == luck and Warning(other) == Warning(studio)
   expect Warning(other).lines() == Warning(studio).lines()
 }

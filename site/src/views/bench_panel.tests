@@ -2,10 +2,9 @@ import test_tabs { css }
 import ../player {
   advice, go_to, open_with, open_with_cash, pack, saved_game, shelves, show_shelf, take_pieces,
 }
-import ../rules/apprentice { busy_studio }
 import ../rules/kiln { Spot }
 import ../rules/pots { Form, Pot }
-import ../rules/studio { Equipment, Studio }
+import ../rules/studio { Equipment, Studio, busy_studio, first_equipment }
 
 with test_tabs
 
@@ -99,7 +98,7 @@ fn is_taller_than_a_shelf_beneath(after: Studio, id: Int, before: Studio) -> Boo
 
 test "however the kiln was begun, they say so just when a pot is too tall to go under one" {
   set_time_limit(120s)
-  hired = Equipment { chamber: :backyard, shelving: :fireclay, burner: :hearth, crew: :apprentice }
+  hired = Equipment { ..first_equipment, crew: :apprentice }
 
   // The player has begun with a pot of each of these forms, on the shelf that's beside it.
   begun: List<(Form, Int)> = each(

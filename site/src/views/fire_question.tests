@@ -1,7 +1,6 @@
 import test_tabs { BrowserTab, css, open_tab }
 import ../player { go_to, open_with, pack }
-import ../rules/studio { Equipment }
-import ../rules/warnings { careless_studio }
+import ../rules/studio { Equipment, careless_studio }
 
 with test_tabs
 

@@ -1,9 +1,8 @@
 import test_tabs { BrowserTab, css, open_blank_tab, open_tab }
 import ../player {
   advice, click_shelf, go_to, let_week_pass, open_with, pack, pile, shelves, show_shelf,
-  studio_with_cash,
 }
-import ../rules/studio { Studio, with_offers, with_only, with_trust }
+import ../rules/studio { Studio, studio_with_cash, with_offers, with_only, with_trust }
 
 with test_tabs
 

@@ -1,9 +1,8 @@
 import test_tabs { BrowserTab, css, open_tab, wait }
-import ../player { advice, go_to, open_with, pack, saved_game, show_shelf, studio_with_cash }
-import ../rules/apprentice { pack_the_rest }
+import ../player { advice, go_to, open_with, pack, saved_game, show_shelf }
 import ../rules/ledger { Terms }
-import ../rules/pots { Glaze, Pot }
-import ../rules/studio { Studio, with_luck, with_offers }
+import ../rules/pots { Glaze }
+import ../rules/studio { Studio, hill_kiln_with, take_every_offer, with_luck, with_offers }
 import ../rules/week { Offer, Week }
 
 with test_tabs
@@ -107,23 +106,6 @@ test "a double click ends only one week" {
   expect tab.texts(css("#week, #cash")) == ["2", "$160"]
 }
 
-// A hill kiln that holds this many mugs, all in good heat.
-pub fn hill_kiln_with(mugs: Int) -> Studio {
-  var studio = studio_with_cash(9000)
-  while studio.upgrades().first() is some(upgrade) { studio.upgrade(upgrade) }
-  while studio.pots.size < 100 {
-    if studio.hours_left() == 0 { studio.end_week(1) }
-    glaze = Glaze.all[2 + studio.pots.size % 3]
-    studio.buy_clay()
-    studio.buy_glaze(glaze)
-    studio.throw(Pot { form: :mug, glaze })
-  }
-
-  pack_the_rest(edit studio)
-  for id in studio.kiln.load.keys()[mugs..] { studio.take_out(id) }
-  studio
-}
-
 test "on a narrow phone, each sum is on one line, and nothing overlaps or is cut off" {
   set_time_limit(120s)
   var studio = hill_kiln_with(1)
@@ -133,7 +115,7 @@ test "on a narrow phone, each sum is on one line, and nothing overlaps or is cut
     terms: Terms { ..offer.terms, due: studio.week.number },
   }))
 
-  for offer in copy studio.week.offers { studio.accept(offer.terms.owner, offer.count) }
+  take_every_offer(edit studio)
   tab = open_with(studio)
   tab.resize(320, 568)
   for button in ["Fire 1 pot", "Go ahead and pay", "Open the kiln"] { tab.click(button) }

@@ -1,7 +1,6 @@
-import json
 import test_tabs { BrowserTab, css, open_tab }
 import ../player { go_to, open_with, pack, take_pieces }
-import ../rules/studio { Studio, with_trust }
+import ../rules/studio { Studio, with_luck, with_trust }
 
 with test_tabs
 
@@ -32,9 +31,7 @@ test "each neighbor has their word and their fees, and a new figure only if it w
 // At 1279°, these leave the mug a prize, make it fine, and spoil it.
 test "the new figure is the same however the fire will really drift" {
   luck = each(-100, 25, 100)
-  tab = open_with(
-    json.decode<Studio>(json.encode(Studio()).replace(`"luck":25`, "\"luck\":{luck}"))
-  )
+  tab = open_with(with_luck(Studio(), luck))
   take_pieces(tab, "Tomo", 1)
   pack(tab, "Tomo’s tenmoku mug", [(55, 230)])
   expect tab.is_visible("1279°") and trust_rows(tab)[1] == "Tomo 5 → 7 friendly usual fees"
