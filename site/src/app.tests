@@ -1,6 +1,6 @@
 import json
-import test_tabs { css, open_blank_tab, open_tab }
-import ./player { go_to, pack }
+import test_tabs { css, open_tab }
+import ./player { cash, go_to, open_saved, pack, storage_key, store_save, stored_save }
 import ./rules/studio { Studio }
 
 with test_tabs
@@ -42,17 +42,17 @@ test "the help says how to swap two pots, and lists the key" {
 test "a new game has to be confirmed" {
   tab = open_tab("/")
   for button in ["Buy 10 kg, $10", "How to play", "New game", "Cancel"] { tab.click(button) }
-  expect tab.texts(css("#cash")) == ["$110"]
+  expect cash(tab) == "$110"
   for button in ["New game", "Start again"] { tab.click(button) }
-  expect tab.texts(css("#cash")) == ["$120"] and tab.is_disabled("Undo")
+  expect cash(tab) == "$120" and tab.is_disabled("Undo")
 }
 
 test "a saved game whose pots overlap is refused, and the page says so" {
   tab = open_tab("/")
   pack(tab, "Honey mug", [(385, 55), (385, 245)])
   expect tab.count(css(".alert")) == 0
-  saved = tab.stored(:local, "one-full-kiln") else panic("The game wasn't saved.")
-  tab.store(:local, "one-full-kiln", saved.replace(`"y":245`, `"y":100`))
+  saved = stored_save(tab) else panic("The game wasn't saved.")
+  store_save(tab, saved.replace(`"y":245`, `"y":100`))
   tab.reload()
   expect tab.texts(css(".alert")) == ["Your saved game couldn’t be read, so this is a new one."]
 }
@@ -67,13 +67,11 @@ test "so is one that no play could give, and the new game in its place can be pl
     (`"own_money":120`, `"own_money":9223372036854775807`),
   )
   damaged = json.encode(Studio()).replace(before, after)
-  tab = open_blank_tab()
-  tab.store(:local, "one-full-kiln", damaged)
-  tab.visit("/")
+  tab = open_saved(damaged)
   expect tab.texts(css(".alert")) == ["Your saved game couldn’t be read, so this is a new one."]
   for button in ["Let the week pass", "On to week 2"] { tab.click(button) }
   expect tab.texts(css("#week, #cash")) == ["2", "$160"] and tab.count(css(".alert")) == 0
-  expect tab.stored(:local, "one-full-kiln.unread") == damaged
+  expect tab.stored(:local, "{storage_key}.unread") == damaged
 }
 
 test "no screen keeps anything in a tooltip that the keyboard can't reach" {

@@ -1,8 +1,10 @@
-import json
 import test_tabs { BrowserTab, css, open_tab }
-import ./player { advice, go_to, open_with, open_with_cash, pack, pile, shelves, show_shelf }
+import ./player {
+  advice, cash, go_to, open_with, open_with_cash, pack, pile, save_unheard, shelves, show_shelf,
+  stored_save,
+}
 import ./rules/kiln { Spot }
-import ./rules/saves { history_in, saved_text }
+import ./rules/saves { history_in }
 import ./rules/studio { studio_with_cash }
 
 with test_tabs
@@ -12,9 +14,9 @@ test "moves are undone and redone one at a time" {
   tab.click("Buy 10 kg, $10")
   pack(tab, "Honey mug", [(385, 55)])
   tab.click("Undo")
-  expect shelves(tab)[0] == "empty" and tab.texts(css("#cash")) == ["$110"]
+  expect shelves(tab)[0] == "empty" and cash(tab) == "$110"
   tab.click("Undo")
-  expect tab.texts(css("#cash")) == ["$120"] and tab.is_disabled("Undo")
+  expect cash(tab) == "$120" and tab.is_disabled("Undo")
   for _ in 0..2 { tab.click("Redo") }
   expect shelves(tab)[0] == "1 pot, 10 cm" and tab.is_disabled("Redo")
 }
@@ -24,9 +26,9 @@ test "Undo goes back to the start of even a long week" {
   set_time_limit(120s)
   tab = open_with_cash(2500)
   for _ in 0..250 { tab.click("Buy 10 kg, $10") }
-  expect tab.texts(css("#cash")) == ["$0"]
+  expect cash(tab) == "$0"
   while tab.is_enabled("Undo") { tab.click("Undo") }
-  expect tab.texts(css("#cash")) == ["$2,500"]
+  expect cash(tab) == "$2,500"
 }
 
 test "a week that has ended can't be undone" {
@@ -35,11 +37,6 @@ test "a week that has ended can't be undone" {
   tab.click("Let the week pass")
   tab.click("On to week 2")
   expect tab.is_disabled("Undo")
-}
-
-// Saves a game as another tab would, without this one hearing of it.
-fn save_unheard(tab: BrowserTab, elsewhere: Studio) {
-  tab.store(:local, "one-full-kiln", json.encode(elsewhere), is_heard: false)
 }
 
 fn end_week_elsewhere(tab: BrowserTab) {
@@ -126,11 +123,11 @@ test "and the button in its message doesn't take back another tab's later move i
   tab = open_with(elsewhere)
   go_to(tab, "Upgrades")
   tab.click("Buy for $280")
-  var later = history_in(tab.stored(:local, "one-full-kiln") else "") else panic("It's unread.")
+  var later = history_in(stored_save(tab) else "") else panic("It's unread.")
   expect later.play(copy later.studio, :buy_clay)
-  tab.store(:local, "one-full-kiln", saved_text(later), is_heard: false)
+  save_unheard(tab, Save.whole(later))
   tab.click("Take it back")
-  expect tab.texts(css("#cash")) == ["$0"]
+  expect cash(tab) == "$0"
 }
 
 fn open_with_a_move_to_redo() -> BrowserTab {

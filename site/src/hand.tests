@@ -1,5 +1,5 @@
 import test_tabs { css, open_tab }
-import ./player { advice, click_shelf, pack, pile, shelves }
+import ./player { advice, click_shelf, go_to, pack, pile, shelves }
 
 with test_tabs
 
@@ -72,7 +72,7 @@ test "the color for 1200 degrees begins where the shelf is that hot, and the key
 
 test "a vase that's carried up a shelf is forecast for the stack as it will be" {
   tab = open_tab("/")
-  player.go_to(tab, "Neighbors")
+  go_to(tab, "Neighbors")
   tab.click("Rent to Wren for $85")
   pack(tab, "Wren’s oxblood vase", [(65, 150)])
   expect tab.attribute(css(".standing .reach"), "r") == "64"

@@ -1,22 +1,12 @@
 // Whether everything on the page can be read and pressed, from the narrowest phone up.
-import json
-import test_tabs { BoundingBox, BrowserTab, css, open_blank_tab }
-import ./player { go_to }
+import test_tabs { BoundingBox, BrowserTab, css }
+import ./player { cash, go_to, open_phone, open_with }
 import ./rules/studio { Studio, hill_kiln_with }
 
 with test_tabs
 
-fn open_on(has_touch: Bool, saved: Studio) -> BrowserTab {
-  tab = open_blank_tab()
-  if has_touch { tab.add_touch_screen() }
-  tab.resize(320, 568)
-  tab.store(:local, "one-full-kiln", json.encode(saved))
-  tab.visit("/")
-  tab
-}
-
 test "on a touch screen 320 px wide, the title is clear of the tools, and a tap on it does nothing" {
-  tab = open_on(true, Studio())
+  tab = open_phone()
   tab.tap("Buy 10 kg, $10")
   expect not tab.overflows_horizontally(css("html, h1"))
   (title, tools) = (tab.bounding_box(css("h1")), tab.bounding_boxes(css(".tools button")))
@@ -26,7 +16,7 @@ test "on a touch screen 320 px wide, the title is clear of the tools, and a tap 
   // The title's last word is "Kiln".
   tab.finger_down(css("h1"), title.width - 15.0, title.height / 2.0)
   tab.finger_up()
-  expect tab.texts(css("#cash")) == ["$110"]
+  expect cash(tab) == "$110"
 }
 
 const words = ":is(h1, h2, h3, p, dt, dd, small, strong, figcaption, .name, .badge, .scale li)"
@@ -71,7 +61,9 @@ fn expect_all_apart(tab: BrowserTab, within: Str) {
 
 test "at any width, by touch or mouse, no words run into a button or other words" {
   set_time_limit(120s)
-  tab = open_on(each(true, false), if each(false, true) { hill_kiln_with(80) } else { Studio() })
+  saved = if each(false, true) { hill_kiln_with(80) } else { Studio() }
+  tab = if each(true, false) { open_phone(saved: saved) } else { open_with(saved) }
+  tab.resize(320, 568)
   for corner in ["Wheel", "Upgrades", "Neighbors"] {
     go_to(tab, corner)
     expect_all_apart(tab, ".studio")

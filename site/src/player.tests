@@ -1,11 +1,15 @@
-// The steps that the page tests share.
+// What the page tests share: opening a game, playing it, reading it back, and its storage.
 import json
 import test_tabs { BrowserTab, css, open_blank_tab }
-import ./rules/studio { Studio, studio_with_cash }
+import ./rules/ledger { Terms }
+import ./rules/pots { Pot }
+import ./rules/saves { studio_in }
+import ./rules/studio { Studio, studio_with_cash, with_offers, with_trust }
+import ./rules/week { Offer }
 
 pub fn open_saved(text: Str) -> BrowserTab {
   tab = open_blank_tab()
-  tab.store(:local, "one-full-kiln", text)
+  store_save(tab, text)
   tab.visit("/")
   tab
 }
@@ -13,6 +17,26 @@ pub fn open_saved(text: Str) -> BrowserTab {
 pub fn open_with(saved: Studio) -> BrowserTab { open_saved(json.encode(saved)) }
 
 pub fn open_with_cash(cash: Int) -> BrowserTab { open_with(studio_with_cash(cash)) }
+
+pub fn open_phone(saved: Studio? = none, width: Int = 320, height: Int = 568) -> BrowserTab {
+  tab = open_blank_tab()
+  tab.add_touch_screen()
+  tab.resize(width, height)
+  if saved is some(studio) { store_save(tab, json.encode(studio)) }
+  tab.visit("/")
+  tab
+}
+
+// In week 2, Tomo is at 8, and offers two mugs that are due in week 4.
+pub fn open_with_loyal_tomo() -> BrowserTab {
+  var studio = with_trust(Studio(), [5, 9, 5, 5, 5, 5])
+  studio.end_week(1)
+  terms = Terms { owner: :tomo, fee: 20, compensation: 30, due: 4 }
+  offer = Offer { pot: Pot { form: :mug, glaze: :tenmoku }, count: 2, terms }
+  tab = open_with(with_offers(studio, [offer]))
+  go_to(tab, "Neighbors")
+  tab
+}
 
 pub fn pile(title: Str) -> Text { css(".pile[aria-label^=\"{title},\"]") }
 
@@ -34,10 +58,6 @@ pub fn pack(tab: BrowserTab, title: Str, points: [(Int, Int)]) {
   if tab.is_visible("Back to the bench") { tab.click("Back to the bench") }
 }
 
-pub fn shelves(tab: BrowserTab) -> List<Text> { tab.texts(css(".shelf-tab small")) }
-
-pub fn advice(tab: BrowserTab) -> Text { tab.texts(css("#advice")).join("") }
-
 // Lets a week pass that brings no question, and closes its report.
 pub fn let_week_pass(tab: BrowserTab) {
   tab.click("Let the week pass")
@@ -51,6 +71,31 @@ pub fn take_pieces(tab: BrowserTab, owner: Str, count: Int) {
   tab.click(css(".offer button", showing: owner))
 }
 
+pub fn start_new_game(tab: BrowserTab) {
+  for button in ["How to play", "New game", "Start again"] { tab.click(button) }
+}
+
+pub fn cash(tab: BrowserTab) -> Text { tab.texts(css("#cash")).join("") }
+
+pub fn shelves(tab: BrowserTab) -> List<Text> { tab.texts(css(".shelf-tab small")) }
+
+pub fn advice(tab: BrowserTab) -> Text { tab.texts(css("#advice")).join("") }
+
+pub fn trust_rows(tab: BrowserTab) -> List<Text> { tab.texts(css("#trust li")) }
+
+// This is spelled out apart from the page's, since changing that would lose everyone's game.
+pub const storage_key = "one-full-kiln"
+
+pub fn stored_save(tab: BrowserTab) -> Text? { tab.stored(:local, storage_key) }
+
+pub fn store_save(tab: BrowserTab, text: Str) { tab.store(:local, storage_key, text) }
+
+// Saves a Studio or a Save as another tab would, without this one hearing of it.
+pub fn save_unheard<T: json.Json>(tab: BrowserTab, elsewhere: T) {
+  tab.store(:local, storage_key, json.encode(elsewhere), is_heard: false)
+}
+
 pub fn saved_game(tab: BrowserTab) -> Studio {
-  tab.stored(:local, "one-full-kiln").map(text => json.decode<Studio>(text)) else Studio()
+  text = stored_save(tab) else return Studio()
+  studio_in(text) else panic("The page wouldn't load what it has saved.")
 }

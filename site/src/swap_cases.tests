@@ -1,8 +1,9 @@
 // Two pots trade places, played on the page.
 import json
-import test_tabs { BrowserTab, css, open_blank_tab, open_tab }
+import test_tabs { BrowserTab, css, open_tab }
 import ./player {
-  advice, click_shelf, go_to, open_with, pack, pile, shelves, show_shelf, take_pieces,
+  advice, cash, click_shelf, go_to, open_phone, open_with, pack, pile, save_unheard, saved_game,
+  shelves, show_shelf, stored_save, take_pieces,
 }
 import ./rules/kiln { Spot }
 import ./rules/pots { Form, Pot }
@@ -69,7 +70,7 @@ test "a swap makes two seconds into prizes, is one step of Undo, and is saved" {
   for button in ["Fire 2 pots", "Open the kiln"] { tab.click(button) }
   expect tab.texts(css(".rack strong")) == ["$30", "$18"]
   tab.click("On to week 2")
-  expect tab.texts(css("#cash")) == ["$18"]
+  expect cash(tab) == "$18"
 }
 
 test "by keys alone, a swap wins a neighbor's trust, and doesn't ask before it makes a second" {
@@ -89,7 +90,7 @@ test "by keys alone, a swap wins a neighbor's trust, and doesn't ask before it m
   expect tab.texts(css(".rack strong")) == ["$7", "$16"]
   expect tab.texts(css(".trust-changes strong")) == ["Tomo 5 → 7"]
   tab.click("On to week 2")
-  expect tab.texts(css("#cash")) == ["−$7"]
+  expect cash(tab) == "−$7"
 }
 
 test "while choosing, the keys change shelves, and set nothing down until S is pressed again" {
@@ -221,15 +222,15 @@ test "a swap that wouldn't fit moves nothing and says why, and another pot can b
   if title == "Cobalt vase" { click_shelf(tab, 100, 100) } else { tab.click(pile(title)) }
   tab.click("Swap")
   show_shelf(tab, 1)
-  saved = tab.stored(:local, "one-full-kiln")
+  saved = stored_save(tab)
   click_shelf(tab, x, y)
   expect advice(tab) == "{title}, best at 1230°. Can’t swap: {reason}. Choose another."
   expect tab.attribute(css(".misfit"), "transform") == "translate({x} {y})"
-  expect tab.stored(:local, "one-full-kiln") == saved
+  expect stored_save(tab) == saved
 
   show_shelf(tab, 2)
   click_shelf(tab, 300, 100)
-  expect is_hand_empty(tab) and tab.stored(:local, "one-full-kiln") != saved
+  expect is_hand_empty(tab) and stored_save(tab) != saved
 }
 
 test "in a crowded hill kiln, a swap between the lowest and highest pots moves no other" {
@@ -244,7 +245,7 @@ test "in a crowded hill kiln, a swap between the lowest and highest pots moves n
   var expected = copy before.kiln.load
   expected[low_id] = high
   expected[high_id] = low
-  expect json.decode<Studio>(tab.stored(:local, "one-full-kiln") else "").kiln.load == expected
+  expect saved_game(tab).kiln.load == expected
 }
 
 test "a click that slips still swaps, and doesn't drag the pot" {
@@ -257,10 +258,7 @@ test "a click that slips still swaps, and doesn't drag the pot" {
 }
 
 test "pots are swapped by touch" {
-  tab = open_blank_tab()
-  tab.add_touch_screen()
-  tab.resize(320, 568)
-  tab.visit("/")
+  tab = open_phone()
   pack_two_seconds(tab)
   for target in [css(".standing", showing: "1227°"), "Swap", css(".standing", showing: "1195°")] {
     tab.tap(target)
@@ -273,9 +271,9 @@ test "a tab that wakes doesn't swap pots that another tab has moved" {
   tab = open_choosing()
   var elsewhere = Studio()
   for id in [1, 3] { elsewhere.place(id, Spot { shelf: 0, x: 100 * id, y: 200 }) }
-  tab.store(:local, "one-full-kiln", json.encode(elsewhere), is_heard: false)
+  save_unheard(tab, elsewhere)
   click_shelf(tab, 385, 55)
-  expect tab.stored(:local, "one-full-kiln") == json.encode(elsewhere) and is_choosing(tab)
+  expect stored_save(tab) == json.encode(elsewhere) and is_choosing(tab)
 }
 
 test "the buttons and the bench stay put under the longest sentences, at any width" {

@@ -1,11 +1,12 @@
 // Whole weeks, played on the page, that follow the neighbors' trust.
 import json
 import test_tabs { BrowserTab, css, open_tab }
-import ./player { go_to, let_week_pass, open_saved, open_with, pack, take_pieces }
+import ./player {
+  cash, go_to, let_week_pass, open_saved, open_with, open_with_loyal_tomo, pack, take_pieces,
+  trust_rows,
+}
 import ./rules/saves { saved_before_trust }
 import ./rules/studio { Studio, with_trust }
-import ./views/neighbors_panel { open_with_loyal_tomo }
-import ./views/trust_list { trust_rows }
 
 with test_tabs
 
@@ -16,8 +17,6 @@ fn reported_after(tab: BrowserTab, buttons: [Str]) -> List<Text> {
   tab.click(css(".reckoning button"))
   changes
 }
-
-fn cash(tab: BrowserTab) -> Text { tab.texts(css("#cash")).join("") }
 
 fn callers(tab: BrowserTab) -> List<Text> {
   tab.texts(css(".offer h3")).map(title => Text(title.cut(':').0)).sorted()

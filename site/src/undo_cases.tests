@@ -1,7 +1,10 @@
 // Undo across reloads and tabs, played on the page.
 import random
 import test_tabs { BrowserTab, css, open_tab, role }
-import ./player { go_to, let_week_pass, open_saved, open_with, pack, pile, saved_game, shelves }
+import ./player {
+  cash, go_to, let_week_pass, open_saved, open_with, pack, pile, saved_game, shelves,
+  start_new_game,
+}
 import ./rules/saves { saved_with_steps }
 import ./rules/studio { Equipment, Studio, first_equipment, studio_with, take_every_offer }
 
@@ -9,12 +12,6 @@ with test_tabs
 
 const buy_clay = "Buy 10 kg, $10"
 const take_vase = "Rent to Wren for $85"
-
-fn cash(tab: BrowserTab) -> Text { tab.texts(css("#cash")).join("") }
-
-fn start_new_game(tab: BrowserTab) {
-  for button in ["How to play", "New game", "Start again"] { tab.click(button) }
-}
 
 test "an agreement is taken back after a reload, and nothing is owed for it" {
   tab = open_tab("/")

@@ -1,5 +1,5 @@
 import test_tabs { BrowserTab, css, open_tab }
-import ../player { go_to, open_with, pack }
+import ../player { cash, go_to, open_with, pack, stored_save }
 import ../rules/studio { Equipment, careless_studio }
 
 with test_tabs
@@ -19,7 +19,7 @@ test "a piece that's only at risk brings a question, which doesn't say that the 
   tab = open_and_rent_to("Tomo for $64")
   pack(tab, "Tomo’s tenmoku mug", [(220, 55)])
   expect tab.is_visible("1251°")
-  saved = tab.stored(:local, "one-full-kiln")
+  saved = stored_save(tab)
   tab.click("Fire 1 pot")
   expect question(tab) == [
     "Risk the neighbors’ pieces?",
@@ -30,13 +30,13 @@ test "a piece that's only at risk brings a question, which doesn't say that the 
   ]
   expect tab.is_focused("Keep packing")
   if each(false, true) { tab.press("escape") } else { tab.click("Keep packing") }
-  expect question(tab) == [] and tab.stored(:local, "one-full-kiln") == saved
+  expect question(tab) == [] and stored_save(tab) == saved
   expect tab.is_focused("Fire 1 pot")
 
   for button in ["Fire 1 pot", "Fire anyway", "Open the kiln"] { tab.click(button) }
   expect tab.texts(css(".rack :is(.grade, strong)")) == ["Fine 1254°", "$16"]
   tab.click("On to week 2")
-  expect tab.texts(css("#cash")) == ["−$14"]
+  expect cash(tab) == "−$14"
 }
 
 test "the player's own waster brings no question, and nor do pieces that can wait" {

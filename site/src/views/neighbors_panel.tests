@@ -1,8 +1,9 @@
-import test_tabs { BrowserTab, css, open_blank_tab, open_tab }
+import test_tabs { BrowserTab, css, open_tab }
 import ../player {
-  advice, click_shelf, go_to, let_week_pass, open_with, pack, pile, shelves, show_shelf,
+  advice, click_shelf, go_to, let_week_pass, open_phone, open_with, open_with_loyal_tomo, pack,
+  pile, shelves, show_shelf,
 }
-import ../rules/studio { Studio, studio_with_cash, with_offers, with_only, with_trust }
+import ../rules/studio { studio_with_cash, with_only, with_trust }
 
 with test_tabs
 
@@ -120,10 +121,7 @@ test "nor does a second Enter, and the keys go on from the same offer" {
 }
 
 test "part of an offer can be taken by touch" {
-  tab = open_blank_tab()
-  tab.add_touch_screen()
-  tab.resize(320, 568)
-  tab.visit("/")
+  tab = open_phone()
   go_to(tab, "Neighbors")
   tab.type("Pieces to take from Inés", "2 of 3")
   expect tab.bounding_box("Pieces to take from Inés").height >= 24.0
@@ -141,17 +139,6 @@ test "a choice doesn't outlast the offer that it was made for" {
   second.click("Rent to Tomo for $48")
   first.click("Rent to Tomo for $16")
   expect first.texts(css(".promise h3")) == ["Tomo: 4 tenmoku mugs"]
-}
-
-// In week 2, Tomo is at 8, and offers two mugs that are due in week 4.
-pub fn open_with_loyal_tomo() -> BrowserTab {
-  var studio = with_trust(Studio(), [5, 9, 5, 5, 5, 5])
-  studio.end_week(1)
-  terms = Terms { owner: :tomo, fee: 20, compensation: 30, due: 4 }
-  offer = Offer { pot: Pot { form: :mug, glaze: :tenmoku }, count: 2, terms }
-  tab = open_with(with_offers(studio, [offer]))
-  go_to(tab, "Neighbors")
-  tab
 }
 
 test "the offer, the promise and the bench all say when a loyal neighbor's pieces are due" {

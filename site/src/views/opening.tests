@@ -1,5 +1,5 @@
 import test_tabs { BrowserTab, css, open_tab, wait }
-import ../player { advice, go_to, open_with, pack, saved_game, show_shelf }
+import ../player { advice, cash, go_to, open_with, pack, saved_game, show_shelf }
 import ../rules/ledger { Terms }
 import ../rules/pots { Glaze }
 import ../rules/studio { Studio, hill_kiln_with, take_every_offer, with_luck, with_offers }
@@ -41,7 +41,7 @@ test "the open kiln shows each pot's heat, grade and fate, and the accounts add 
 
   tab.click("On to week 2")
   expect tab.texts(css("#best")) == ["2 of 60"]
-  expect tab.texts(css("#cash")) == ["−$26"] and tab.texts(css(".pile .owner")) == ["Tomo’s, due"]
+  expect cash(tab) == "−$26" and tab.texts(css(".pile .owner")) == ["Tomo’s, due"]
 }
 
 test "it names each pot and the heat that it wanted, with no need to hover" {

@@ -1,5 +1,5 @@
-import test_tabs { BrowserTab, css, open_blank_tab, open_tab, wait }
-import ../player { go_to, pack, pile, saved_game, shelves }
+import test_tabs { BrowserTab, css, open_tab, wait }
+import ../player { go_to, open_phone, pack, pile, saved_game, shelves }
 
 with test_tabs
 
@@ -82,10 +82,7 @@ const shelf = css("#shelf")
 const vase_as_packed = "Wren’s oxblood vase at 1292°: prize"
 
 fn open_phone_with_vase() -> BrowserTab {
-  tab = open_blank_tab()
-  tab.add_touch_screen()
-  tab.resize(390, 700)
-  tab.visit("/")
+  tab = open_phone(width: 390, height: 700)
   go_to(tab, "Neighbors")
   tab.click("Rent to Wren for $85")
   pack(tab, "Wren’s oxblood vase", [(65, 170)])

@@ -1,10 +1,8 @@
-import test_tabs { BrowserTab, css, open_tab }
-import ../player { go_to, open_with, pack, take_pieces }
+import test_tabs { css, open_tab }
+import ../player { go_to, open_with, pack, take_pieces, trust_rows }
 import ../rules/studio { Studio, with_luck, with_trust }
 
 with test_tabs
-
-pub fn trust_rows(tab: BrowserTab) -> List<Text> { tab.texts(css("#trust li")) }
 
 test "in a new game all six are friendly, calling or not" {
   tab = open_tab("/")

@@ -1,4 +1,5 @@
 import test_tabs { css, open_tab }
+import ../player { cash }
 
 with test_tabs
 
@@ -35,7 +36,7 @@ test "the wheel says what's missing, and supplies cost what their buttons say" {
   for _ in 0..3 { tab.click("Buy 10 kg, $10") }
   for _ in 0..2 { tab.click("Throw one oxblood vase") }
   expect tab.is_visible("There isn’t time for it this week.")
-  expect tab.texts(css("#cash")) == ["$40"] and tab.is_disabled("Buy 5 coats, $50")
+  expect cash(tab) == "$40" and tab.is_disabled("Buy 5 coats, $50")
 }
 
 test "two tabs share one purse and one bench" {
@@ -45,5 +46,5 @@ test "two tabs share one purse and one bench" {
     tab.click("Throw one cobalt bowl")
   }
 
-  expect first.texts(css("#cash")) == ["$100"] and first.is_visible("Cobalt bowl, 2 on the bench")
+  expect cash(first) == "$100" and first.is_visible("Cobalt bowl, 2 on the bench")
 }
