@@ -1,7 +1,5 @@
-import json
 import test_tabs { css, open_tab }
-import ./player { cash, go_to, open_saved, pack, storage_key, store_save, stored_save }
-import ./rules/studio { Studio }
+import ./player { cash, go_to, pack }
 
 with test_tabs
 
@@ -45,33 +43,6 @@ test "a new game has to be confirmed" {
   expect cash(tab) == "$110"
   for button in ["New game", "Start again"] { tab.click(button) }
   expect cash(tab) == "$120" and tab.is_disabled("Undo")
-}
-
-test "a saved game whose pots overlap is refused, and the page says so" {
-  tab = open_tab("/")
-  pack(tab, "Honey mug", [(385, 55), (385, 245)])
-  expect tab.count(css(".alert")) == 0
-  saved = stored_save(tab) else panic("The game wasn't saved.")
-  store_save(tab, saved.replace(`"y":245`, `"y":100`))
-  tab.reload()
-  expect tab.texts(css(".alert")) == ["Your saved game couldn’t be read, so this is a new one."]
-}
-
-test "so is one that no play could give, and the new game in its place can be played" {
-  (before, after) = each(
-    (`"clay":10`, `"clay":-5`),
-    (`"hours_used":0`, `"hours_used":99`),
-    (`"fee":18`, `"fee":-18`),
-    (`"count":3`, `"count":0`),
-    (`"owner":"tomo"`, `"owner":"ines"`),
-    (`"own_money":120`, `"own_money":9223372036854775807`),
-  )
-  damaged = json.encode(Studio()).replace(before, after)
-  tab = open_saved(damaged)
-  expect tab.texts(css(".alert")) == ["Your saved game couldn’t be read, so this is a new one."]
-  for button in ["Let the week pass", "On to week 2"] { tab.click(button) }
-  expect tab.texts(css("#week, #cash")) == ["2", "$160"] and tab.count(css(".alert")) == 0
-  expect tab.stored(:local, "{storage_key}.unread") == damaged
 }
 
 test "no screen keeps anything in a tooltip that the keyboard can't reach" {

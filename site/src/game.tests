@@ -1,7 +1,9 @@
-import test_tabs { BrowserTab, css, open_tab }
+// Saving, and two tabs that share one game. Undo has its own tests, in undo.tests.
+import json
+import test_tabs { css, open_tab }
 import ./player {
-  advice, cash, go_to, open_with, open_with_cash, pack, pile, save_unheard, shelves, show_shelf,
-  stored_save,
+  advice, cash, end_week_elsewhere, go_to, open_saved, open_with, open_with_cash, pack, pile,
+  save_unheard, shelves, storage_key, store_save, stored_save,
 }
 import ./rules/kiln { Spot }
 import ./rules/saves { history_in }
@@ -9,57 +11,49 @@ import ./rules/studio { studio_with_cash }
 
 with test_tabs
 
-test "moves are undone and redone one at a time" {
+test "a saved game whose pots overlap is refused, and the page says so" {
+  tab = open_tab("/")
+  pack(tab, "Honey mug", [(385, 55), (385, 245)])
+  expect tab.count(css(".alert")) == 0
+  saved = stored_save(tab) else panic("The game wasn't saved.")
+  store_save(tab, saved.replace(`"y":245`, `"y":100`))
+  tab.reload()
+  expect tab.texts(css(".alert")) == ["Your saved game couldn’t be read, so this is a new one."]
+}
+
+test "so is one that no play could give, and the new game in its place can be played" {
+  (before, after) = each(
+    (`"clay":10`, `"clay":-5`),
+    (`"hours_used":0`, `"hours_used":99`),
+    (`"fee":18`, `"fee":-18`),
+    (`"count":3`, `"count":0`),
+    (`"owner":"tomo"`, `"owner":"ines"`),
+    (`"own_money":120`, `"own_money":9223372036854775807`),
+  )
+  damaged = json.encode(Studio()).replace(before, after)
+  tab = open_saved(damaged)
+  expect tab.texts(css(".alert")) == ["Your saved game couldn’t be read, so this is a new one."]
+  for button in ["Let the week pass", "On to week 2"] { tab.click(button) }
+  expect tab.texts(css("#week, #cash")) == ["2", "$160"] and tab.count(css(".alert")) == 0
+  expect tab.stored(:local, "{storage_key}.unread") == damaged
+}
+
+test "the game goes on when the browser can't save it" {
   tab = open_tab("/")
   tab.click("Buy 10 kg, $10")
-  pack(tab, "Honey mug", [(385, 55)])
-  tab.click("Undo")
-  expect shelves(tab)[0] == "empty" and cash(tab) == "$110"
-  tab.click("Undo")
-  expect cash(tab) == "$120" and tab.is_disabled("Undo")
-  for _ in 0..2 { tab.click("Redo") }
-  expect shelves(tab)[0] == "1 pot, 10 cm" and tab.is_disabled("Redo")
+  tab.set_storage_full(true)
+  for _ in 0..2 { tab.click("Throw one cobalt bowl") }
+  expect tab.is_visible("Cobalt bowl, 2 on the bench")
 }
 
-// Throwing for the hill kiln and packing it by hand can take this many moves.
-test "Undo goes back to the start of even a long week" {
-  set_time_limit(120s)
-  tab = open_with_cash(2500)
-  for _ in 0..250 { tab.click("Buy 10 kg, $10") }
-  expect cash(tab) == "$0"
-  while tab.is_enabled("Undo") { tab.click("Undo") }
-  expect cash(tab) == "$2,500"
-}
+test "two tabs share one purse and one bench" {
+  (first, second) = (open_tab("/"), open_tab("/"))
+  for tab in [first, second] {
+    tab.click("Buy 10 kg, $10")
+    tab.click("Throw one cobalt bowl")
+  }
 
-test "a week that has ended can't be undone" {
-  tab = open_tab("/")
-  tab.click("Buy 10 kg, $10")
-  tab.click("Let the week pass")
-  tab.click("On to week 2")
-  expect tab.is_disabled("Undo")
-}
-
-fn end_week_elsewhere(tab: BrowserTab) {
-  var elsewhere = Studio()
-  elsewhere.end_week(1)
-  save_unheard(tab, elsewhere)
-}
-
-test "nor can a week that another tab ended while this one was asleep" {
-  tab = open_tab("/")
-  tab.click("Buy 10 kg, $10")
-  end_week_elsewhere(tab)
-  tab.click("Undo")
-  expect tab.texts(css("#week, #cash")) == ["2", "$160"]
-}
-
-test "a tab that wakes and makes a move can undo only that move" {
-  tab = open_tab("/")
-  end_week_elsewhere(tab)
-  tab.click("Buy 10 kg, $10")
-  expect tab.texts(css("#week, #cash")) == ["2", "$150"]
-  tab.click("Undo")
-  expect tab.texts(css("#week, #cash")) == ["2", "$160"] and tab.is_disabled("Undo")
+  expect cash(first) == "$100" and first.is_visible("Cobalt bowl, 2 on the bench")
 }
 
 test "a tab that wakes doesn't end a week that its player hasn't seen" {
@@ -128,63 +122,4 @@ test "and the button in its message doesn't take back another tab's later move i
   save_unheard(tab, Save.whole(later))
   tab.click("Take it back")
   expect cash(tab) == "$0"
-}
-
-fn open_with_a_move_to_redo() -> BrowserTab {
-  tab = open_tab("/")
-  for button in ["Buy 10 kg, $10", "Undo"] { tab.click(button) }
-  expect not tab.is_disabled("Redo")
-  tab
-}
-
-test "Redo doesn't bring back a week that has ended" {
-  tab = open_with_a_move_to_redo()
-  for button in ["Let the week pass", "On to week 2"] { tab.click(button) }
-  expect tab.is_disabled("Redo")
-  tab.press_in("The books", "control+shift+z")
-  expect tab.texts(css("#week, #cash")) == ["2", "$160"]
-}
-
-test "nor one that another tab has ended" {
-  tab = open_with_a_move_to_redo()
-  open_tab("/").click("Let the week pass")
-  expect tab.texts(css("#week, #cash")) == ["2", "$160"] and tab.is_disabled("Redo")
-}
-
-test "nor one that another tab ended while this one was asleep" {
-  tab = open_with_a_move_to_redo()
-  end_week_elsewhere(tab)
-  tab.click("Redo")
-  expect tab.texts(css("#week, #cash")) == ["2", "$160"] and tab.is_disabled("Redo")
-  tab.reload()
-  expect tab.texts(css("#week, #cash")) == ["2", "$160"]
-}
-
-test "a week stays ended even if the browser couldn't save that" {
-  tab = open_with_a_move_to_redo()
-  tab.set_storage_full(true)
-  for button in ["Let the week pass", "On to week 2", "Buy 10 kg, $10", "Undo"] {
-    tab.click(button)
-  }
-
-  expect tab.texts(css("#week, #cash")) == ["2", "$160"] and tab.is_disabled("Undo")
-  tab.press_in("The books", "control+shift+z")
-  expect tab.texts(css("#week, #cash")) == ["2", "$150"]
-}
-
-test "undoing new shelves leaves a shelf in view that still exists" {
-  tab = open_with_cash(220)
-  go_to(tab, "Upgrades")
-  tab.click("Buy for $220")
-  show_shelf(tab, 4)
-  tab.click("Undo")
-  expect tab.name_of(css("#shelf")) == "Shelf 3 from above"
-}
-
-test "the game goes on when the browser can't save it" {
-  tab = open_tab("/")
-  tab.click("Buy 10 kg, $10")
-  tab.set_storage_full(true)
-  for _ in 0..2 { tab.click("Throw one cobalt bowl") }
-  expect tab.is_visible("Cobalt bowl, 2 on the bench")
 }

@@ -95,6 +95,13 @@ pub fn save_unheard<T: json.Json>(tab: BrowserTab, elsewhere: T) {
   tab.store(:local, storage_key, json.encode(elsewhere), is_heard: false)
 }
 
+// Has another tab end week 1 of a new game while this one is asleep.
+pub fn end_week_elsewhere(tab: BrowserTab) {
+  var elsewhere = Studio()
+  elsewhere.end_week(1)
+  save_unheard(tab, elsewhere)
+}
+
 pub fn saved_game(tab: BrowserTab) -> Studio {
   text = stored_save(tab) else return Studio()
   studio_in(text) else panic("The page wouldn't load what it has saved.")

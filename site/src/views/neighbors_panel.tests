@@ -1,8 +1,5 @@
 import test_tabs { BrowserTab, css, open_tab }
-import ../player {
-  advice, click_shelf, go_to, let_week_pass, open_phone, open_with, open_with_loyal_tomo, pack,
-  pile, shelves, show_shelf,
-}
+import ../player { advice, click_shelf, go_to, let_week_pass, open_phone, open_with, open_with_loyal_tomo, pack, pile, shelves, show_shelf }
 import ../rules/studio { studio_with_cash, with_only, with_trust }
 
 with test_tabs

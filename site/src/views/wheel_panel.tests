@@ -38,13 +38,3 @@ test "the wheel says what's missing, and supplies cost what their buttons say" {
   expect tab.is_visible("There isn’t time for it this week.")
   expect cash(tab) == "$40" and tab.is_disabled("Buy 5 coats, $50")
 }
-
-test "two tabs share one purse and one bench" {
-  (first, second) = (open_tab("/"), open_tab("/"))
-  for tab in [first, second] {
-    tab.click("Buy 10 kg, $10")
-    tab.click("Throw one cobalt bowl")
-  }
-
-  expect cash(first) == "$100" and first.is_visible("Cobalt bowl, 2 on the bench")
-}

@@ -1,10 +1,7 @@
 // Two pots trade places, played on the page.
 import json
 import test_tabs { BrowserTab, css, open_tab }
-import ./player {
-  advice, cash, click_shelf, go_to, open_phone, open_with, pack, pile, save_unheard, saved_game,
-  shelves, show_shelf, stored_save, take_pieces,
-}
+import ./player { advice, cash, click_shelf, go_to, open_phone, open_with, pack, pile, save_unheard, saved_game, shelves, show_shelf, stored_save, take_pieces }
 import ./rules/kiln { Spot }
 import ./rules/pots { Form, Pot }
 import ./rules/studio { Studio, hill_kiln_with }

@@ -1,9 +1,9 @@
-// Undo across reloads and tabs, played on the page.
+// Undo and Redo on the page: in one tab, across reloads and tabs, and with the storage full.
 import random
 import test_tabs { BrowserTab, css, open_tab, role }
 import ./player {
-  cash, go_to, let_week_pass, open_saved, open_with, pack, pile, saved_game, shelves,
-  start_new_game,
+  cash, end_week_elsewhere, go_to, let_week_pass, open_saved, open_with, open_with_cash, pack, pile,
+  saved_game, shelves, show_shelf, start_new_game,
 }
 import ./rules/saves { saved_with_steps }
 import ./rules/studio { Equipment, Studio, first_equipment, studio_with, take_every_offer }
@@ -12,6 +12,62 @@ with test_tabs
 
 const buy_clay = "Buy 10 kg, $10"
 const take_vase = "Rent to Wren for $85"
+
+test "moves are undone and redone one at a time" {
+  tab = open_tab("/")
+  tab.click(buy_clay)
+  pack(tab, "Honey mug", [(385, 55)])
+  tab.click("Undo")
+  expect shelves(tab)[0] == "empty" and cash(tab) == "$110"
+  tab.click("Undo")
+  expect cash(tab) == "$120" and tab.is_disabled("Undo")
+  for _ in 0..2 { tab.click("Redo") }
+  expect shelves(tab)[0] == "1 pot, 10 cm" and tab.is_disabled("Redo")
+}
+
+// Throwing for the hill kiln and packing it by hand can take this many moves.
+test "Undo goes back to the start of even a long week" {
+  set_time_limit(120s)
+  tab = open_with_cash(2500)
+  for _ in 0..250 { tab.click(buy_clay) }
+  expect cash(tab) == "$0"
+  while tab.is_enabled("Undo") { tab.click("Undo") }
+  expect cash(tab) == "$2,500"
+}
+
+test "undoing new shelves leaves a shelf in view that still exists" {
+  tab = open_with_cash(220)
+  go_to(tab, "Upgrades")
+  tab.click("Buy for $220")
+  show_shelf(tab, 4)
+  tab.click("Undo")
+  expect tab.name_of(css("#shelf")) == "Shelf 3 from above"
+}
+
+test "a week that has ended can't be undone" {
+  tab = open_tab("/")
+  tab.click(buy_clay)
+  tab.click("Let the week pass")
+  tab.click("On to week 2")
+  expect tab.is_disabled("Undo")
+}
+
+test "nor can a week that another tab ended while this one was asleep" {
+  tab = open_tab("/")
+  tab.click(buy_clay)
+  end_week_elsewhere(tab)
+  tab.click("Undo")
+  expect tab.texts(css("#week, #cash")) == ["2", "$160"]
+}
+
+test "a tab that wakes and makes a move can undo only that move" {
+  tab = open_tab("/")
+  end_week_elsewhere(tab)
+  tab.click(buy_clay)
+  expect tab.texts(css("#week, #cash")) == ["2", "$150"]
+  tab.click("Undo")
+  expect tab.texts(css("#week, #cash")) == ["2", "$160"] and tab.is_disabled("Undo")
+}
 
 test "an agreement is taken back after a reload, and nothing is owed for it" {
   tab = open_tab("/")
@@ -97,12 +153,50 @@ test "after a reload, Undo goes back through 200 moves of a late week" {
   expect saved_game(tab) == begun and tab.is_disabled("Undo")
 }
 
-test "Redo doesn't bring back a game that another tab replaced, even one that looked new" {
+fn open_with_a_move_to_redo() -> BrowserTab {
   tab = open_tab("/")
   for button in [buy_clay, "Undo"] { tab.click(button) }
-  expect tab.is_enabled("Redo")
+  expect not tab.is_disabled("Redo")
+  tab
+}
+
+test "Redo doesn't bring back a week that has ended" {
+  tab = open_with_a_move_to_redo()
+  for button in ["Let the week pass", "On to week 2"] { tab.click(button) }
+  expect tab.is_disabled("Redo")
+  tab.press_in("The books", "control+shift+z")
+  expect tab.texts(css("#week, #cash")) == ["2", "$160"]
+}
+
+test "nor one that another tab has ended" {
+  tab = open_with_a_move_to_redo()
+  open_tab("/").click("Let the week pass")
+  expect tab.texts(css("#week, #cash")) == ["2", "$160"] and tab.is_disabled("Redo")
+}
+
+test "nor one that another tab ended while this one was asleep" {
+  tab = open_with_a_move_to_redo()
+  end_week_elsewhere(tab)
+  tab.click("Redo")
+  expect tab.texts(css("#week, #cash")) == ["2", "$160"] and tab.is_disabled("Redo")
+  tab.reload()
+  expect tab.texts(css("#week, #cash")) == ["2", "$160"]
+}
+
+test "Redo doesn't bring back a game that another tab replaced, even one that looked new" {
+  tab = open_with_a_move_to_redo()
   start_new_game(open_tab("/"))
   expect tab.is_disabled("Redo")
+}
+
+test "a week stays ended even if the browser couldn't save that" {
+  tab = open_with_a_move_to_redo()
+  tab.set_storage_full(true)
+  for button in ["Let the week pass", "On to week 2", buy_clay, "Undo"] { tab.click(button) }
+
+  expect tab.texts(css("#week, #cash")) == ["2", "$160"] and tab.is_disabled("Undo")
+  tab.press_in("The books", "control+shift+z")
+  expect tab.texts(css("#week, #cash")) == ["2", "$150"]
 }
 
 test "with room for the game but not its steps, the game is saved, and this tab can still undo" {
