@@ -1,6 +1,8 @@
 // The lit band, played on the page.
 import test_tabs { BrowserTab, css, open_tab }
-import ./player { advice, click_shelf, open_with, pack, show_shelf, take_pieces }
+import ./player {
+  advice, click_shelf, open_choosing_for_wrens_vase, open_with, pack, pile, show_shelf, take_pieces,
+}
 import ./rules/equipment { Chamber, Shelving }
 import ./rules/heat { forecast }
 import ./rules/kiln { Spot }
@@ -13,6 +15,15 @@ const choose = "Choose a packed pot to swap it with, on any shelf."
 const may_move = "A swap may move this shelf, and change its heat."
 
 fn is_band_lit(tab: BrowserTab) -> Bool { tab.count(css(".not-prize, .not-fine")) > 0 }
+
+// Along the back wall, clear of both spots, the bottom shelf is at 1291 - x / 4 degrees.
+test "the lit band ends where the held glaze drops a grade, on its hot side and its cool one" {
+  (title, prize_edge, fine_edge) = each(("Honey mug", 372, 300), ("Cobalt mug", 300, 356))
+  tab = open_tab("/")
+  tab.click(pile(title))
+  expect tab.attribute(css(".not-prize"), "d")?.contains("{prize_edge}.0,0.0") == true
+  expect tab.attribute(css(".not-fine"), "d")?.contains("{fine_edge}.0,0.0") == true
+}
 
 test "no band is lit on a shelf that a swap would lower, and the line says why" {
   tab = open_tab("/")
@@ -52,39 +63,16 @@ test "the band is lit for a swap of two mugs, which moves no shelf" {
   expect is_band_lit(tab) and advice(tab) == "Honey mug, best at 1180°. {choose}"
 }
 
-// On shelf 2, the honey mug stands too near a corner for a vase, and the cobalt mug doesn't.
-fn open_choosing_for_wrens_vase(mugs: [(Int, Int, Int)]) -> BrowserTab {
-  var studio = Studio()
-  studio.accept(:wren, 1)
-  studio.place(7, Spot { shelf: 0, x: 65, y: 170 })
-  for (id, x, y) in mugs { studio.place(id, Spot { shelf: 1, x, y }) }
-  tab = open_with(studio)
-  tab.press_in(css(".standing"), "enter")
-  for key in ["s", "pageup"] { tab.press(key) }
-  tab
-}
-
+// The honey mug stands too near a corner for a vase.
 test "a swap that would be refused doesn't put the band out" {
   tab = open_choosing_for_wrens_vase([(1, 55, 55)])
   expect is_band_lit(tab) and advice(tab).ends_with(choose)
 }
 
-test "after a refusal the line still has the warning, and at any width the bench stays put" {
-  set_time_limit(120s)
+test "after a refusal, the line still warns that another swap may move the shelf" {
   tab = open_choosing_for_wrens_vase([(1, 55, 55), (3, 300, 150)])
   tab.press_in(css(`.standing[aria-label^="Honey"]`), "enter")
   expect advice(tab).ends_with("hang over the edge. Choose another. {may_move}")
-  widths = List.filled_by(56, step => 320 + 20 * step)
-  heights = widths.map(width => bar_height_at(tab, width))
-  tab.press("escape")
-  for at, width in widths {
-    expect (width, bar_height_at(tab, width)) == (width, heights[at])
-  }
-}
-
-fn bar_height_at(tab: BrowserTab, width: Int) -> F64 {
-  tab.resize(width, 800)
-  tab.bounding_box(css(".hand-bar")).height
 }
 
 // The band's shade is drawn in strips and in parts of 20 mm cells. This has each cell that it

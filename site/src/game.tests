@@ -1,10 +1,7 @@
 // Saving, and two tabs that share one game. Undo has its own tests, in undo.tests.
 import json
 import test_tabs { css, open_tab }
-import ./player {
-  advice, cash, end_week_elsewhere, go_to, open_saved, open_with, open_with_cash, pack, pile,
-  save_unheard, shelves, storage_key, store_save, stored_save,
-}
+import ./player { advice, cash, end_week_elsewhere, go_to, open_saved, open_with, open_with_cash, pack, pile, save_unheard, shelves, storage_key, store_save, stored_save }
 import ./rules/kiln { Spot }
 import ./rules/saves { history_in }
 import ./rules/studio { studio_with_cash }

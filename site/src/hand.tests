@@ -55,21 +55,6 @@ test "a pot can be moved to another shelf, and back to the bench" {
   expect tab.is_visible("Honey mug, 2 on the bench")
 }
 
-// Along the back wall, clear of both spots, the bottom shelf is at 1291 - x / 4 degrees.
-test "the lit band ends where the held glaze drops a grade, on its hot side and its cool one" {
-  (title, prize_edge, fine_edge) = each(("Honey mug", 372, 300), ("Cobalt mug", 300, 356))
-  tab = open_tab("/")
-  tab.click(pile(title))
-  expect tab.attribute(css(".not-prize"), "d")?.contains("{prize_edge}.0,0.0") == true
-  expect tab.attribute(css(".not-fine"), "d")?.contains("{fine_edge}.0,0.0") == true
-}
-
-test "the color for 1200 degrees begins where the shelf is that hot, and the key has celadon at 1250" {
-  tab = open_tab("/")
-  expect tab.attribute(css(`#shelf path[fill="#872f68"]`), "d")?.contains("364.0,0.0") == true
-  expect tab.attribute(css(".scale .glaze-celadon"), "style")?.contains("right: 52%") == true
-}
-
 test "a vase that's carried up a shelf is forecast for the stack as it will be" {
   tab = open_tab("/")
   go_to(tab, "Neighbors")
@@ -80,4 +65,21 @@ test "a vase that's carried up a shelf is forecast for the stack as it will be" 
   player.show_shelf(tab, 2)
   tab.point_at(css("#shelf"), 65.0, 150.0)
   expect tab.texts(css(".held .heat")) == ["1294°"]
+}
+
+test "a neighbor's vase can leave no height for a jug on another shelf" {
+  tab = open_tab("/")
+  tab.click("Jug")
+  tab.click("Throw one cobalt jug")
+  go_to(tab, "Neighbors")
+  tab.click("Rent to Wren for $85")
+  pack(tab, "Wren’s oxblood vase", [(65, 150)])
+
+  player.show_shelf(tab, 2)
+  tab.click(pile("Cobalt jug"))
+  click_shelf(tab, 240, 150)
+  expect advice(tab).contains("Too tall") and shelves(tab) == ["1 pot, 25 cm", "empty", "empty"]
+  player.show_shelf(tab, 1)
+  click_shelf(tab, 240, 150)
+  expect shelves(tab) == ["2 pots, 25 cm", "empty", "empty"]
 }

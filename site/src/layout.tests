@@ -1,9 +1,18 @@
 // Whether everything on the page can be read and pressed, from the narrowest phone up.
-import test_tabs { BoundingBox, BrowserTab, css }
-import ./player { cash, go_to, open_phone, open_with }
+import test_tabs { BoundingBox, BrowserTab, css, open_tab }
+import ./player {
+  advice, cash, click_shelf, go_to, open_choosing_for_wrens_vase, open_phone, open_with, pack, pile,
+  take_pieces,
+}
 import ./rules/studio { Studio, hill_kiln_with }
 
 with test_tabs
+
+test "the page fits a phone" {
+  tab = open_tab("/")
+  tab.resize(360, 740)
+  expect not tab.overflows_horizontally(css("html"))
+}
 
 test "on a touch screen 320 px wide, the title is clear of the tools, and a tap on it does nothing" {
   tab = open_phone()
@@ -78,5 +87,40 @@ test "at any width, by touch or mouse, no words run into a button or other words
     tab.click(button)
     expect_all_apart(tab, "dialog[open]")
     tab.press("escape")
+  }
+}
+
+test "the buttons and the bench stay put under the longest sentences, at any width" {
+  tab = open_tab("/")
+  tab.resize(each(320, 430, 1125, 1280), 800)
+  pack(tab, "Honey mug", [(385, 55)])
+  take_pieces(tab, "Inés", 1)
+  height = tab.bounding_box(css(".hand-bar")).height
+  tab.click(pile("Inés’s celadon bowl"))
+  tab.point_at(css("#shelf"), 100.0, 225.0)
+  expect advice(tab).ends_with("the fire may drift enough to spoil it.")
+  expect tab.bounding_box(css(".hand-bar")).height == height
+  tab.click("Swap")
+  click_shelf(tab, 385, 55)
+  expect advice(tab).contains("Can’t swap") and tab.bounding_box(css(".hand-bar")).height == height
+  expect tab.bounding_box("Swap").y == tab.bounding_box("Back to the bench").y
+  expect not tab.overflows_horizontally(css("html"))
+}
+
+fn bar_height_at(tab: BrowserTab, width: Int) -> F64 {
+  tab.resize(width, 800)
+  tab.bounding_box(css(".hand-bar")).height
+}
+
+test "at any width, a refused swap and its warning don't make the line under the shelf taller" {
+  set_time_limit(120s)
+  tab = open_choosing_for_wrens_vase([(1, 55, 55), (3, 300, 150)])
+  tab.press_in(css(`.standing[aria-label^="Honey"]`), "enter")
+  expect advice(tab).contains("Can’t swap") and advice(tab).contains("may move this shelf")
+  many_widths = List.filled_by(56, step => 320 + 20 * step)
+  heights = many_widths.map(width => bar_height_at(tab, width))
+  tab.press("escape")
+  for at, width in many_widths {
+    expect (width, bar_height_at(tab, width)) == (width, heights[at])
   }
 }

@@ -1,6 +1,7 @@
 // What the page tests share: opening a game, playing it, reading it back, and its storage.
 import json
 import test_tabs { BrowserTab, css, open_blank_tab }
+import ./rules/kiln { Spot }
 import ./rules/ledger { Terms }
 import ./rules/pots { Pot }
 import ./rules/saves { studio_in }
@@ -35,6 +36,19 @@ pub fn open_with_loyal_tomo() -> BrowserTab {
   offer = Offer { pot: Pot { form: :mug, glaze: :tenmoku }, count: 2, terms }
   tab = open_with(with_offers(studio, [offer]))
   go_to(tab, "Neighbors")
+  tab
+}
+
+// Wren's vase is in hand from shelf 1, and Swap has been pressed. Shelf 2 is showing, and has a mug
+// for each id, x and y.
+pub fn open_choosing_for_wrens_vase(mugs: [(Int, Int, Int)]) -> BrowserTab {
+  var studio = Studio()
+  studio.accept(:wren, 1)
+  studio.place(7, Spot { shelf: 0, x: 65, y: 170 })
+  for (id, x, y) in mugs { studio.place(id, Spot { shelf: 1, x, y }) }
+  tab = open_with(studio)
+  tab.press_in(css(".standing"), "enter")
+  for key in ["s", "pageup"] { tab.press(key) }
   tab
 }
 

@@ -1,7 +1,10 @@
 // Two pots trade places, played on the page.
 import json
 import test_tabs { BrowserTab, css, open_tab }
-import ./player { advice, cash, click_shelf, go_to, open_phone, open_with, pack, pile, save_unheard, saved_game, shelves, show_shelf, stored_save, take_pieces }
+import ./player {
+  advice, cash, click_shelf, go_to, open_phone, open_with, pack, pile, save_unheard, saved_game,
+  shelves, show_shelf, stored_save, take_pieces,
+}
 import ./rules/kiln { Spot }
 import ./rules/pots { Form, Pot }
 import ./rules/studio { Studio, hill_kiln_with }
@@ -271,21 +274,4 @@ test "a tab that wakes doesn't swap pots that another tab has moved" {
   save_unheard(tab, elsewhere)
   click_shelf(tab, 385, 55)
   expect stored_save(tab) == json.encode(elsewhere) and is_choosing(tab)
-}
-
-test "the buttons and the bench stay put under the longest sentences, at any width" {
-  tab = open_tab("/")
-  tab.resize(each(320, 430, 1125, 1280), 800)
-  pack(tab, "Honey mug", [(385, 55)])
-  take_pieces(tab, "Inés", 1)
-  height = tab.bounding_box(css(".hand-bar")).height
-  tab.click(pile("Inés’s celadon bowl"))
-  tab.point_at(css("#shelf"), 100.0, 225.0)
-  expect advice(tab).ends_with("the fire may drift enough to spoil it.")
-  expect tab.bounding_box(css(".hand-bar")).height == height
-  tab.click("Swap")
-  click_shelf(tab, 385, 55)
-  expect advice(tab).contains("Can’t swap") and tab.bounding_box(css(".hand-bar")).height == height
-  expect tab.bounding_box("Swap").y == tab.bounding_box("Back to the bench").y
-  expect not tab.overflows_horizontally(css("html"))
 }

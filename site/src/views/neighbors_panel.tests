@@ -1,5 +1,7 @@
 import test_tabs { BrowserTab, css, open_tab }
-import ../player { advice, click_shelf, go_to, let_week_pass, open_phone, open_with, open_with_loyal_tomo, pack, pile, shelves, show_shelf }
+import ../player {
+  advice, click_shelf, go_to, let_week_pass, open_phone, open_with, open_with_loyal_tomo, pack,
+}
 import ../rules/studio { studio_with_cash, with_only, with_trust }
 
 with test_tabs
@@ -29,23 +31,6 @@ test "a double click doesn't also accept the offer that moves up under the point
   tab.point_at("Rent to Inés for $54", 20.0, 10.0)
   tab.double_click("Rent to Inés for $54")
   expect tab.texts(css(".promise h3")) == ["Inés: 3 celadon bowls"]
-}
-
-test "a neighbor's vase can leave no height for a jug on another shelf" {
-  tab = open_tab("/")
-  tab.click("Jug")
-  tab.click("Throw one cobalt jug")
-  go_to(tab, "Neighbors")
-  tab.click("Rent to Wren for $85")
-  pack(tab, "Wren’s oxblood vase", [(65, 150)])
-
-  show_shelf(tab, 2)
-  tab.click(pile("Cobalt jug"))
-  click_shelf(tab, 240, 150)
-  expect advice(tab).contains("Too tall") and shelves(tab) == ["1 pot, 25 cm", "empty", "empty"]
-  show_shelf(tab, 1)
-  click_shelf(tab, 240, 150)
-  expect shelves(tab) == ["2 pots, 25 cm", "empty", "empty"]
 }
 
 test "a promise counts its pieces that would spoil, and those at risk" {
