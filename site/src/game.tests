@@ -1,7 +1,10 @@
 // Saving, and two tabs that share one game. Undo has its own tests, in undo.tests.
 import json
 import test_tabs { css, open_tab }
-import ./player { advice, cash, end_week_elsewhere, go_to, open_saved, open_with, open_with_cash, pack, pile, save_unheard, shelves, storage_key, store_save, stored_save }
+import ./player {
+  advice, cash, end_week_elsewhere, go_to, open_saved, open_with, open_with_cash, pack, pile,
+  save_unheard, shelves, storage_key, store_save, stored_save,
+}
 import ./rules/kiln { Spot }
 import ./rules/saves { history_in }
 import ./rules/studio { studio_with_cash }
@@ -18,7 +21,7 @@ test "a saved game whose pots overlap is refused, and the page says so" {
   expect tab.texts(css(".alert")) == ["Your saved game couldn’t be read, so this is a new one."]
 }
 
-test "so is one that no play could give, and the new game in its place can be played" {
+test "a saved game that no play could give is refused, and the new one in its place can be played" {
   (before, after) = each(
     (`"clay":10`, `"clay":-5`),
     (`"hours_used":0`, `"hours_used":99`),
@@ -62,7 +65,7 @@ test "a tab that wakes doesn't end a week that its player hasn't seen" {
 }
 
 // In week 2 she offers four bowls at $16, and not the three at $18 that this tab still shows.
-test "nor does it take an offer that its player hasn't seen" {
+test "a tab that wakes doesn't take an offer that its player hasn't seen" {
   tab = open_tab("/")
   go_to(tab, "Neighbors")
   end_week_elsewhere(tab)
@@ -73,7 +76,7 @@ test "nor does it take an offer that its player hasn't seen" {
 }
 
 // Another tab has undone the throw, and the bowl's id has gone to Wren's vase.
-test "nor pack another pot in place of the one in its hand" {
+test "a tab that wakes doesn't pack another pot in place of the one in its hand" {
   tab = open_tab("/")
   tab.click("Throw one cobalt bowl")
   tab.press_in(pile("Cobalt bowl"), "enter")
@@ -84,7 +87,7 @@ test "nor pack another pot in place of the one in its hand" {
   expect shelves(tab)[0] == "empty" and advice(tab).starts_with("Wren’s oxblood vase")
 }
 
-test "its apprentice waits to be asked again, and doesn't blame the kiln" {
+test "in a tab that wakes, the apprentice waits to be asked again, and doesn't blame the kiln" {
   tab = open_with_cash(300)
   go_to(tab, "Upgrades")
   tab.click("Hire for $300")
@@ -98,7 +101,7 @@ test "its apprentice waits to be asked again, and doesn't blame the kiln" {
   expect tab.is_visible("Fire 6 pots")
 }
 
-test "its upgrade counts the harm to pots that another tab packed" {
+test "in a tab that wakes, an upgrade counts the harm to pots that another tab packed" {
   tab = open_with_cash(280)
   go_to(tab, "Upgrades")
   var elsewhere = studio_with_cash(280)
@@ -108,7 +111,7 @@ test "its upgrade counts the harm to pots that another tab packed" {
   expect tab.has_text(css(".toast"), "made 1 packed pot less safe")
 }
 
-test "and the button in its message doesn't take back another tab's later move instead" {
+test "the button in an upgrade's message doesn't take back another tab's later move instead" {
   var elsewhere = studio_with_cash(290)
   elsewhere.place(1, Spot { shelf: 0, x: 385, y: 55 })
   tab = open_with(elsewhere)

@@ -198,7 +198,7 @@ test "letting go in any way ends the choosing, so the next pot isn't swapped" {
   expect two_seconds.all(pot => standing(tab).has(pot)) and not is_choosing(tab)
 }
 
-test "so does emptying the kiln, here or in another tab, and the pot can then be set down" {
+test "emptying the kiln, here or in another tab, ends the choosing, and the pot can be set down" {
   tab = open_choosing()
   if each(false, true) { open_tab("/").click("Unpack all") } else { tab.click("Unpack all") }
   expect tab.is_disabled("Swap") and not is_choosing(tab)

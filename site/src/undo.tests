@@ -49,7 +49,7 @@ test "a week that has ended can't be undone" {
   expect tab.is_disabled("Undo")
 }
 
-test "nor can a week that another tab ended while this one was asleep" {
+test "a week that another tab ended while this one was asleep can't be undone" {
   tab = open_tab("/")
   tab.click(buy_clay)
   end_week_elsewhere(tab)
@@ -57,7 +57,7 @@ test "nor can a week that another tab ended while this one was asleep" {
   expect tab.texts(css("#week, #cash")) == ["2", "$160"]
 }
 
-test "a tab that wakes and makes a move can undo only that move" {
+test "in a tab that slept through a week's end, Undo goes back only to the start of the new week" {
   tab = open_tab("/")
   end_week_elsewhere(tab)
   tab.click(buy_clay)
@@ -165,13 +165,13 @@ test "Redo doesn't bring back a week that has ended" {
   expect tab.texts(css("#week, #cash")) == ["2", "$160"]
 }
 
-test "nor one that another tab has ended" {
+test "Redo doesn't bring back a week that another tab has ended" {
   tab = open_with_a_move_to_redo()
   open_tab("/").click("Let the week pass")
   expect tab.texts(css("#week, #cash")) == ["2", "$160"] and tab.is_disabled("Redo")
 }
 
-test "nor one that another tab ended while this one was asleep" {
+test "Redo doesn't bring back a week that another tab ended while this one was asleep" {
   tab = open_with_a_move_to_redo()
   end_week_elsewhere(tab)
   tab.click("Redo")

@@ -19,7 +19,7 @@ test "in any week, nothing that the apprentice packs is spoiled" (seed: Int) {
   expect studio.books[1].good_pots == studio.books[1].pots > 0
 }
 
-test "nor with any kiln, shelves and burner, however far the fire drifts" {
+test "with any equipment, nothing that the apprentice packs is spoiled, however far the fire drifts" {
   (chamber, shelving, burner) = (each(Chamber.all), each(Shelving.all), each(Burner.all))
   var studio =
     busy_studio(Equipment { chamber, shelving, burner, crew: :apprentice }, [], each(1, 2))

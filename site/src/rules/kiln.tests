@@ -65,7 +65,7 @@ test "a mug and a bowl that touch can trade places" {
   expect [kiln.load[0], kiln.load[1]] == [at(:mug, 0, 230, 100), at(:bowl, 0, 100, 100)]
 }
 
-test "so can two pots whose stack is at the roof, though neither could move first" {
+test "two pots whose stack is at the roof can trade places, though neither could move first" {
   var kiln = kiln_with([at(:vase, 0, 100, 100), at(:teapot, 1, 300, 200)])
   expect kiln.spare_height() == 0
   kiln.swap(0, :vase, 1)

@@ -102,14 +102,14 @@ fn play_and_audit(take start: Studio, choices: List<Choice>, seed: u32) {
   expect owed.is_empty()
 }
 
-test "however carelessly it's played, each piece is reported and paid for once" (
+test "however carelessly a game is played, each piece is reported and paid for once" (
   choices: List<Choice>,
   seed: u32,
 ) {
   play_and_audit(Studio(), choices, seed)
 }
 
-test "that holds with any equipment, and for a player who can afford more" (
+test "with any equipment and plenty of cash, each piece is reported and paid for once" (
   equipment: Equipment,
   choices: List<Choice>,
   seed: u32,
@@ -117,7 +117,7 @@ test "that holds with any equipment, and for a player who can afford more" (
   play_and_audit(studio_with(equipment, 9000), choices, seed)
 }
 
-test "and however far the neighbors trust the player" (
+test "however far the neighbors trust the player, each piece is reported and paid for once" (
   levels: [Trust; 6],
   choices: List<Choice>,
   seed: u32,
@@ -125,7 +125,9 @@ test "and however far the neighbors trust the player" (
   play_and_audit(with_trust(Studio(), levels), [Choice.end_week] + choices, seed)
 }
 
-test "and when every upgrade is bought with the neighbors' pieces in the kiln" (seed: u32) {
+test "each piece is reported and paid for once, though upgrades are bought with it in the kiln" (
+  seed: u32,
+) {
   var choices = List<Choice>()
   for _ in 0..8 {
     choices += Neighbor.all.map(owner => Choice.rent(owner))

@@ -112,7 +112,7 @@ test "a saved game isn't read if its books skip or repeat a week" {
   expect studio_in(saved_in_week_4.utf8_lossy().replace(before, after)) is none
 }
 
-test "nor if it shows a piece paid for twice, or both paid for and returned" {
+test "a saved game isn't read if it shows a piece paid for twice, or both paid for and returned" {
   var studio = Studio()
   studio.accept(:wren, 1)
   studio.end_week(1)

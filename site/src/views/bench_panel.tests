@@ -82,7 +82,7 @@ test "the apprentice says why they left the shelves under a packed pot bare, and
   expect tab.texts(css(".toast")) == ["Your apprentice found no safe place for 7 pots. ×"]
 }
 
-// The ticket's rule, written out plainly.
+// Whether the pot is taller than every pot on some shelf that's beneath one that the player packed.
 fn is_taller_than_a_shelf_beneath(after: Studio, id: Int, before: Studio) -> Bool {
   for _, packed in before.kiln.load {
     for shelf in 0..packed.spot.shelf {
@@ -94,7 +94,7 @@ fn is_taller_than_a_shelf_beneath(after: Studio, id: Int, before: Studio) -> Boo
   false
 }
 
-test "however the kiln was begun, they say so just when a pot is too tall to go under one" {
+test "the apprentice says that they won't lift pots just when one is too tall to go under another" {
   set_time_limit(120s)
   hired = Equipment { ..first_equipment, crew: :apprentice }
 

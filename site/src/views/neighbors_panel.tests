@@ -90,7 +90,7 @@ test "a double click on part of an offer doesn't take the rest too" {
   expect deals_with_ines(tab) == (["Inés: 2 celadon bowls"], ["Inés: 1 celadon bowl"])
 }
 
-test "nor does a second Enter, and the keys go on from the same offer" {
+test "a second Enter on part of an offer doesn't take the rest, and the keys go on from that offer" {
   tab = open_tab("/")
   go_to(tab, "Neighbors")
   tab.focus("Pieces to take from Inés")

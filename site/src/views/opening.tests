@@ -44,7 +44,7 @@ test "the open kiln shows each pot's heat, grade and fate, and the accounts add 
   expect cash(tab) == "−$26" and tab.texts(css(".pile .owner")) == ["Tomo’s, due"]
 }
 
-test "it names each pot and the heat that it wanted, with no need to hover" {
+test "the open kiln names each pot and the heat that it wanted, with no need to hover" {
   tab = fire_a_mixed_load()
   tab.click("Open the kiln")
   expect tab.texts(css(".rack li", showing: "Waster"))[0].starts_with("Honey mug best at 1180°")

@@ -103,7 +103,7 @@ test "a pinch that starts on a packed pot zooms, and leaves the pot where it is"
   expect position(tab) == "translate(65 170)" and tab.is_visible(vase_as_packed)
 }
 
-test "a swipe that starts on it scrolls the page" {
+test "a swipe that starts on a packed pot scrolls the page" {
   tab = open_phone_with_vase()
   top = tab.bounding_box(shelf).y
   tab.finger_down(shelf, 65.0, 170.0)
@@ -112,7 +112,7 @@ test "a swipe that starts on it scrolls the page" {
   expect position(tab) == "translate(65 170)" and tab.bounding_box(shelf).y < top - 20.0
 }
 
-test "a finger that has rested on it drags it, unless a second finger touches" {
+test "a finger that has rested on a packed pot drags it, unless a second finger touches" {
   tab = open_phone_with_vase()
   tab.finger_down(shelf, 65.0, 170.0)
   wait(1s)

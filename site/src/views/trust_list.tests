@@ -27,7 +27,7 @@ test "each neighbor has their word and their fees, and a new figure only if it w
 }
 
 // At 1279°, these leave the mug a prize, make it fine, and spoil it.
-test "the new figure is the same however the fire will really drift" {
+test "a neighbor's forecast trust is the same however the fire will really drift" {
   luck = each(-100, 25, 100)
   tab = open_with(with_luck(Studio(), luck))
   take_pieces(tab, "Tomo", 1)

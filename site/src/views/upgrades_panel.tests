@@ -74,7 +74,7 @@ test "a neighbor's prize that's now at risk counts, and the message can undo the
   expect tab.is_visible("1278°") and tab.texts(css("#cash, .toast")) == ["$220"]
 }
 
-test "the message goes when Undo would take back some other move" {
+test "an upgrade's message goes when Undo would take back some other move" {
   tab = put_tomos_mug_at_risk()
   go_to(tab, "Neighbors")
   expect tab.count(css(".toast")) == 1
@@ -82,7 +82,7 @@ test "the message goes when Undo would take back some other move" {
   expect tab.count(css(".toast")) == 0
 }
 
-test "the message counts several pots" {
+test "an upgrade's message counts several pots" {
   (neighbors, whose) =
     each((0, "None is a neighbor’s"), (1, "1 is a neighbor’s"), (2, "2 are neighbors’"))
   expect harm_text(Harm { pots: 3, neighbors }).contains("3 packed pots less safe. {whose}. Undo")
