@@ -127,6 +127,7 @@ could make it one, and otherwise *safe*.
   is well inside is forecast a prize, but at the edge it can be a grade lower. Its own label is exact.
 - From 320 px wide up, by touch or mouse, no words cover a button or other words. Dialogs, passing
   messages and the pot in your hand do float over what's behind them.
+- In high-contrast colors, the names of the chosen form, glaze and pile are hard to read.
 - A browser crash may lose the last minute of play.
 - A save that was edited to cheat is played on, if it passes the checks below.
 - The apprentice doesn't try every arrangement. A due piece that they couldn't pack by itself, such
