@@ -1,7 +1,10 @@
 // Whole weeks, played on the page, that follow the neighbors' trust.
 import json
 import test_tabs { BrowserTab, css, open_tab }
-import ./player { cash, go_to, let_week_pass, open_saved, open_with, open_with_loyal_tomo, pack, take_pieces, trust_rows }
+import ./player {
+  cash, go_to, let_week_pass, open_saved, open_with, open_with_loyal_tomo, pack, take_pieces,
+  trust_rows,
+}
 import ./rules/saves { saved_before_trust }
 import ./rules/studio { Studio, with_trust }
 

@@ -1,7 +1,10 @@
 // Undo and Redo on the page: in one tab, across reloads and tabs, and with the storage full.
 import random
 import test_tabs { BrowserTab, css, open_tab, role }
-import ./player { cash, end_week_elsewhere, go_to, let_week_pass, open_saved, open_with, open_with_cash, pack, pile, saved_game, shelves, show_shelf, start_new_game }
+import ./player {
+  cash, end_week_elsewhere, go_to, let_week_pass, open_saved, open_with, open_with_cash, pack, pile,
+  saved_game, shelves, show_shelf, start_new_game,
+}
 import ./rules/saves { saved_with_steps }
 import ./rules/studio { Equipment, Studio, first_equipment, studio_with, take_every_offer }
 

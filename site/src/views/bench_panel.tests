@@ -1,5 +1,7 @@
 import test_tabs { css }
-import ../player { advice, go_to, open_with, open_with_cash, pack, saved_game, shelves, show_shelf, take_pieces }
+import ../player {
+  advice, go_to, open_with, open_with_cash, pack, saved_game, shelves, show_shelf, take_pieces,
+}
 import ../rules/kiln { Spot }
 import ../rules/pots { Form, Pot }
 import ../rules/studio { Equipment, Studio, busy_studio, first_equipment }
